@@ -1,0 +1,16 @@
+# Notes
+
+## Open questions about the spec
+- **How are no-shows "allowed for"?** Inviting extra people would break the capacity rule, so nothing is overbooked. An unused invitation lapses and goes to the next in line, and the estimated wait discounts people who give up.
+- **Is a visitor who keeps polling, but never accepts an invitation, "still present"?** Taken as no: the invitation lapses at the time that they were told, or they could hold a seat forever.
+- **What ends a session whose departure is never reported,** as when a tab is closed? Taken as a spell with no requests (`session_idle`). A session that stays busy has no time limit.
+- **Must the line survive a restart of the server?** Taken as no. It lives in memory.
+
+## Rules that must always hold
+1. **The portal is never overfull.** Active sessions and open invitations together never exceed capacity.
+2. **Reloading neither improves nor loses my place.**
+3. **A brief absence keeps my place,** even if my turn comes while I'm away.
+4. **Once the doors open, the number of people ahead of me never rises.**
+5. **Nobody who came after me passes me** while I still hold my place, unless we both came before opening.
+6. **Coming earlier before opening gains nothing.** Everyone who is there at opening has the same chance.
+7. **I'm never kept waiting while a seat is free,** and nobody gets in before opening.
