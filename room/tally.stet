@@ -5,6 +5,8 @@ pub type Tally { pub readonly filled: List<Bool> = [], counts: List<Size> = [] }
   claim @counts.size == @filled.size
   claim every node in 0..@counts.size { @counts[node] == filled_in_span(@filled, node) }
 
+pub fn Tally.new() -> Tally { Tally {} }
+
 // Each node of the tree counts a span of slots, which starts here and ends with the node's own.
 fn span_start(node: Size) -> Size {
   claim result <= node

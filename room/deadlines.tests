@@ -1,0 +1,19 @@
+fn at(seconds: u16) -> Moment { Moment.from_seconds(seconds) }
+
+test "visitors fall due earliest first, and only once their time has passed" {
+  var deadlines = Deadlines()
+  deadlines.extend(Visitor(1), at(20))
+  deadlines.extend(Visitor(2), at(10))
+  deadlines.extend(Visitor(3), at(10))
+  expect deadlines.first_overdue(at(10)) is none
+  expect deadlines.first_overdue(at(30)) == (Visitor(2), at(10))
+
+  deadlines.remove(Visitor(2))
+  expect deadlines.first_overdue(at(30)) == (Visitor(3), at(10))
+}
+
+test "a deadline moves later, but never earlier" {
+  var deadlines = Deadlines()
+  for seconds in [u16(10), 20, 15] { deadlines.extend(Visitor(1), at(seconds)) }
+  expect deadlines.first_overdue(at(30)) == (Visitor(1), at(20))
+}
