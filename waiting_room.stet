@@ -6,6 +6,7 @@
 
 pub module
 
+import ./room/deadlines { Deadlines }
 import ./room/line { Line }
 import ./room/settings
 import ./room/visitor
@@ -19,17 +20,19 @@ pub type Status =
   | early(opens_in: Duration)
   // In line. Position 1 is next, so `position - 1` people are ahead.
   | waiting(position: Size)
-  // A seat is being held. Call `enter` to take it.
-  | invited
-  // Has a session. This is the only status that allows use of the portal.
-  | inside
-  // Never arrived, or has departed.
+  // A seat is being held. Call `enter` by this time to take it.
+  | invited(until: Moment)
+  // Has a session, which ends after this time unless there's another call. This is the only status
+  // that allows use of the portal.
+  | inside(until: Moment)
+  // Never arrived, has departed, or ran out of time.
   | unknown
 
 // How many visitors are at each stage.
 pub data Counts { waiting: Size, invited: Size, inside: Size }
 
-type Seat = invited | inside
+// A seat is `reserved` from when a visitor's turn comes until their next call tells them so.
+type Seat = reserved | invited | inside
 
 // One waiting room, for one opening.
 pub type Room {
@@ -37,6 +40,7 @@ pub type Room {
   now: Moment,  // The latest time that any call has given.
   line: Line = Line.of([]),
   seats: Map<Visitor, Seat> = Map(),
+  deadlines: Deadlines = Deadlines(),
 }
 
 // Makes an empty room.
@@ -47,19 +51,21 @@ export fn Room.arrive(edit self, visitor: Visitor, now: Moment) -> Status {
   @catch_up(now)
   if not @knows(visitor) {
     @line.join(visitor)
+    @deadlines.extend(visitor, @now + @settings.max_absence)
     @fill_seats()
   }
 
   @check_in(visitor)
 }
 
-// Says where a visitor stands.
+// Says where a visitor stands, and notes that they're still present.
 export fn Room.poll(edit self, visitor: Visitor, now: Moment) -> Status {
   @catch_up(now)
   @check_in(visitor)
 }
 
-// Turns an invitation into a session. For anyone else, it's the same as `poll`.
+// Turns an invitation into a session. For anyone else, it's the same as `poll`. Call it for every
+// request to the portal, since that keeps a session alive, and finds out if it has ended.
 export fn Room.enter(edit self, visitor: Visitor, now: Moment) -> Status {
   @catch_up(now)
   if @seats.has(visitor) { @seats[visitor] = :inside }
@@ -86,32 +92,51 @@ export fn Room.counts(edit self, now: Moment) -> Counts {
 
 fn Room.is_open(self) -> Bool { @now >= @settings.opens_at }
 
-fn Room.knows(self, visitor: Visitor) -> Bool { @line.has(visitor) or @seats.has(visitor) }
+fn Room.knows(self, visitor: Visitor) -> Bool { @deadlines.until.has(visitor) }
 
 fn Room.catch_up(edit self, now: Moment) {
   // Threads that read the clock and then wait for a lock report their times out of order.
   @now = max(@now, now)
+  while @deadlines.first_overdue(@now) is some((visitor, _)) { @forget(visitor) }
   @fill_seats()
 }
 
+// Invites strictly in order. Someone who is away isn't skipped: their seat waits for them, as their
+// place would have.
 fn Room.fill_seats(edit self) {
   if not @is_open() { return }
   while @seats.size < @settings.capacity {
     first = @line.pop_first() else return
-    @seats[first] = :invited
+    @seats[first] = :reserved
   }
 }
 
 fn Room.forget(edit self, visitor: Visitor) {
   @line.leave(visitor)
   @seats.swap_remove(visitor)
+  @deadlines.remove(visitor)
 }
 
-fn Room.check_in(self, visitor: Visitor) -> Status {
-  if @seats.get(visitor) is some(seat) {
-    return if seat is :inside { :inside } else { :invited }
+// Renews a visitor's deadline, and returns their status.
+fn Room.check_in(edit self, visitor: Visitor) -> Status {
+  match @seats.get(visitor) {
+    none => @check_in_line(visitor)
+    some(:reserved) => {
+      @seats[visitor] = :invited
+      @deadlines.extend(visitor, @now + @settings.invitation_time)
+      :invited(@deadlines.until[visitor])
+    }
+    // This isn't renewed, or a forgotten tab that keeps polling would hold its seat forever.
+    some(:invited) => :invited(@deadlines.until[visitor])
+    some(:inside) => {
+      @deadlines.extend(visitor, @now + @settings.session_idle)
+      :inside(@deadlines.until[visitor])
+    }
   }
+}
 
+fn Room.check_in_line(edit self, visitor: Visitor) -> Status {
   ahead = @line.ahead_of(visitor) else return :unknown
+  @deadlines.extend(visitor, @now + @settings.max_absence)
   if @is_open() { :waiting(ahead + 1) } else { :early(@settings.opens_at - @now) }
 }

@@ -22,11 +22,11 @@ fn Status.position(self) -> Size? {
 
 test "visitors are invited until the seats are taken, and then line up in order" {
   var room = empty_room(2)
-  expect room.arrive(ann, at(1s)) is :invited
-  expect room.arrive(bob, at(1s)) is :invited
+  expect room.arrive(ann, at(1s)) is :invited(_)
+  expect room.arrive(bob, at(1s)) is :invited(_)
   expect room.arrive(cat, at(1s)).position() == 1
   expect room.arrive(dan, at(1s)).position() == 2
-  expect room.enter(bob, at(2s)) is :inside
+  expect room.enter(bob, at(2s)) is :inside(_)
   expect room.counts(at(2s)) == Counts { waiting: 2, invited: 1, inside: 1 }
 }
 
@@ -34,7 +34,7 @@ test "a session's end invites the next in line" {
   var room = busy_room()
   room.depart(ann, at(5s))
   expect room.poll(cat, at(5s)).position() == 1
-  expect room.poll(bob, at(5s)) is :invited
+  expect room.poll(bob, at(5s)) is :invited(_)
   expect room.poll(ann, at(5s)) is :unknown
 }
 
@@ -49,14 +49,14 @@ test "nobody is invited before opening" {
   var room = empty_room(1)
   expect room.arrive(ann, at(-10s)) == :early(10s)
   expect room.enter(ann, at(-1us)) is :early(_)
-  expect room.poll(ann, at(0s)) is :invited
+  expect room.poll(ann, at(0s)) is :invited(_)
 }
 
 test "reloading changes nothing" {
   var room = busy_room()
   expect room.arrive(bob, at(1s)).position() == 1
   expect room.arrive(cat, at(1s)).position() == 2
-  expect room.arrive(ann, at(1s)) is :inside
+  expect room.arrive(ann, at(1s)) is :inside(_)
 }
 
 test "someone who departs and comes back starts at the back" {
@@ -74,4 +74,68 @@ test "a departure that's reported twice frees one seat" {
 test "a clock that steps back doesn't shut the doors again" {
   var room = busy_room()
   expect room.arrive(dan, at(-5s)).position() == 3
+}
+
+test "a brief absence keeps a place, and a longer one loses it" {
+  var room = busy_room()
+  expect room.poll(cat, at(2m)).position() == 2
+  expect room.poll(cat, at(2m + 1us)).position() == 1
+  expect room.poll(bob, at(2m + 1us)) is :unknown
+}
+
+test "someone who arrives again after too long starts at the back" {
+  var room = busy_room()
+  _ = room.poll(cat, at(2m))
+  expect room.arrive(bob, at(3m)).position() == 2
+}
+
+test "a turn that comes during a brief absence is held, with its full time to enter" {
+  var room = busy_room()
+  room.depart(ann, at(1s))
+  expect room.poll(cat, at(119s)).position() == 1
+  expect room.poll(bob, at(2m)) == :invited(at(5m))
+  expect room.enter(bob, at(5m)) == :inside(at(20m))
+}
+
+test "the seat of someone who never returns goes to the next in line" {
+  var room = busy_room()
+  room.depart(ann, at(1m))
+  expect room.poll(cat, at(2m)).position() == 1
+  expect room.poll(cat, at(2m + 1us)) is :invited(_)
+  expect room.enter(bob, at(2m + 1us)) is :unknown
+}
+
+test "polling or reloading doesn't prolong an invitation" {
+  var room = empty_room(1)
+  expect room.arrive(ann, at(0s)) == :invited(at(3m))
+  expect room.poll(ann, at(1m)) == :invited(at(3m))
+  expect room.arrive(ann, at(3m)) == :invited(at(3m))
+  expect room.enter(ann, at(3m + 1us)) is :unknown
+}
+
+test "a session lasts while it's used, and ends when it's idle" {
+  var room = busy_room()
+  expect room.enter(ann, at(15m)) == :inside(at(30m))
+  expect room.arrive(dan, at(30m)).position() == 1
+  expect room.poll(dan, at(30m + 1us)) is :invited(_)
+  expect room.enter(ann, at(30m + 1us)) is :unknown
+}
+
+test "a time that was promised is kept, even if sessions are shorter than invitations" {
+  var room = Room(Settings { capacity: 1, opens_at: at(0s), session_idle: 1m }, at(0s))
+  expect room.arrive(ann, at(0s)) == :invited(at(3m))
+  expect room.enter(ann, at(1s)) == :inside(at(3m))
+}
+
+test "an early visitor has to stay until opening" {
+  var room = empty_room(1)
+  _ = room.arrive(ann, at(-10m))
+  expect room.poll(ann, at(0s)) is :unknown
+}
+
+test "a clock that steps back doesn't shorten an absence" {
+  var room = busy_room()
+  _ = room.poll(cat, at(1m))
+  _ = room.poll(bob, at(-1h))
+  expect room.poll(bob, at(3m)).position() == 1
 }

@@ -4,4 +4,15 @@ pub data Settings {
   capacity: Size,
   // When the doors open. Nobody is invited before then.
   opens_at: Moment,
-} where capacity >= 1, "capacity must be at least 1"
+  // How long a place is kept after the visitor's last call.
+  max_absence: Duration = 2m,
+  // How long a visitor has to enter, from the first reply that says they're invited.
+  invitation_time: Duration = 3m,
+  // How long a session lasts after the visitor's last call.
+  session_idle: Duration = 15m,
+}
+  where capacity >= 1, "capacity must be at least 1",
+    // Or else a visitor who missed the reply with their invitation could lose it in a brief
+    // absence.
+    invitation_time >= max_absence, "invitation_time must be at least max_absence",
+    max_absence > 0s and session_idle > 0s, "max_absence and session_idle must be positive"
