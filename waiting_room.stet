@@ -8,15 +8,17 @@ pub module
 
 import ./room/deadlines { Deadlines }
 import ./room/line { Line }
+import ./room/lottery
 import ./room/settings
 import ./room/visitor
 
+pub type Secret = lottery.Secret
 pub type Settings = settings.Settings
 pub type Visitor = visitor.Visitor
 
 // What to tell a visitor.
 pub type Status =
-  // The doors aren't open yet, so there's no position.
+  // The doors aren't open yet, so there's no position. Everyone who is here then is shuffled.
   | early(opens_in: Duration)
   // In line. Position 1 is next, so `position - 1` people are ahead.
   | waiting(position: Size)
@@ -37,14 +39,17 @@ type Seat = reserved | invited | inside
 // One waiting room, for one opening.
 pub type Room {
   settings: Settings,
+  secret: Secret,
   now: Moment,  // The latest time that any call has given.
   line: Line = Line.of([]),
   seats: Map<Visitor, Seat> = Map(),
   deadlines: Deadlines = Deadlines(),
 }
 
-// Makes an empty room.
-export fn Room.new(settings: Settings, now: Moment) -> Room { Room { settings, now } }
+// Makes an empty room. The secret decides the shuffle, so it should be sixteen fresh random bytes.
+export fn Room.new(settings: Settings, secret: Secret, now: Moment) -> Room {
+  Room { settings, secret, now }
+}
 
 // Gives a new visitor a place. For one who is already here, it's the same as `poll`.
 export fn Room.arrive(edit self, visitor: Visitor, now: Moment) -> Status {
@@ -95,10 +100,19 @@ fn Room.is_open(self) -> Bool { @now >= @settings.opens_at }
 fn Room.knows(self, visitor: Visitor) -> Bool { @deadlines.until.has(visitor) }
 
 fn Room.catch_up(edit self, now: Moment) {
+  was_open = @is_open()
+
   // Threads that read the clock and then wait for a lock report their times out of order.
   @now = max(@now, now)
   while @deadlines.first_overdue(@now) is some((visitor, _)) { @forget(visitor) }
+  if @is_open() and not was_open { @shuffle_line() }
   @fill_seats()
+}
+
+fn Room.shuffle_line(edit self) {
+  var early = @line.visitors()
+  lottery.shuffle(edit early, @secret)
+  @line = Line.of(early)
 }
 
 // Invites strictly in order. Someone who is away isn't skipped: their seat waits for them, as their

@@ -2,11 +2,14 @@ const ann = Visitor(1)
 const bob = Visitor(2)
 const cat = Visitor(3)
 const dan = Visitor(4)
+const secret: Secret = [7; 16]
 
 // The doors open at 0.
 fn at(time: Duration) -> Moment { Moment.epoch() + time }
 
-fn empty_room(capacity: Size) -> Room { Room(Settings { capacity, opens_at: at(0s) }, at(-1h)) }
+fn empty_room(capacity: Size) -> Room {
+  Room(Settings { capacity, opens_at: at(0s) }, secret, at(-1h))
+}
 
 // Has one seat. Ann is inside, and Bob and then Cat are in line, all since opening.
 fn busy_room() -> Room {
@@ -122,7 +125,7 @@ test "a session lasts while it's used, and ends when it's idle" {
 }
 
 test "a time that was promised is kept, even if sessions are shorter than invitations" {
-  var room = Room(Settings { capacity: 1, opens_at: at(0s), session_idle: 1m }, at(0s))
+  var room = Room(Settings { capacity: 1, opens_at: at(0s), session_idle: 1m }, secret, at(0s))
   expect room.arrive(ann, at(0s)) == :invited(at(3m))
   expect room.enter(ann, at(1s)) == :inside(at(3m))
 }
@@ -138,4 +141,25 @@ test "a clock that steps back doesn't shorten an absence" {
   _ = room.poll(cat, at(1m))
   _ = room.poll(bob, at(-1h))
   expect room.poll(bob, at(3m)).position() == 1
+}
+
+// Brings these visitors in before opening, and returns the positions of 0 to 19 once it's open.
+fn positions_at_opening(arrivals: [Int], key: Secret) -> List<Size?> {
+  var room = Room(Settings { capacity: 1, opens_at: at(0s) }, key, at(-1m))
+  for index, id in arrivals { _ = room.arrive(Visitor(id), at(-1m + 1s * index)) }
+  List.filled_by(20, id => room.poll(Visitor(id), at(0s)).position())
+}
+
+test "early visitors are shuffled by the secret, whenever they came and however they reloaded" {
+  ids = List.filled_by(20, id => Int(id))
+  positions = positions_at_opening(ids, secret)
+  expect positions.filter_map(position => position).sorted() == List.filled_by(19, i => Size(i + 1))
+  expect positions == positions_at_opening(ids.reversed() + [3, 3, 3, 11], secret)
+  expect positions != positions_at_opening(ids, [8; 16])
+}
+
+test "someone who comes at the moment of opening is behind everyone who came early" {
+  var room = empty_room(1)
+  for id in 10..30 { _ = room.arrive(Visitor(id), at(-1us)) }
+  expect room.arrive(ann, at(0s)).position() == 20
 }
