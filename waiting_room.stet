@@ -9,6 +9,7 @@ pub module
 import ./room/deadlines { Deadlines }
 import ./room/line { Line }
 import ./room/lottery
+import ./room/pace { Pace }
 import ./room/settings
 import ./room/visitor
 
@@ -21,7 +22,7 @@ pub type Status =
   // The doors aren't open yet, so there's no position. Everyone who is here then is shuffled.
   | early(opens_in: Duration)
   // In line. Position 1 is next, so `position - 1` people are ahead.
-  | waiting(position: Size)
+  | waiting(position: Size, estimated_wait: Duration)
   // A seat is being held. Call `enter` by this time to take it.
   | invited(until: Moment)
   // Has a session, which ends after this time unless there's another call. This is the only status
@@ -44,11 +45,12 @@ pub type Room {
   line: Line = Line.of([]),
   seats: Map<Visitor, Seat> = Map(),
   deadlines: Deadlines = Deadlines(),
+  pace: Pace,
 }
 
 // Makes an empty room. The secret decides the shuffle, so it should be sixteen fresh random bytes.
 export fn Room.new(settings: Settings, secret: Secret, now: Moment) -> Room {
-  Room { settings, secret, now }
+  Room { settings, secret, now, pace: Pace(settings, now) }
 }
 
 // Gives a new visitor a place. For one who is already here, it's the same as `poll`.
@@ -104,7 +106,12 @@ fn Room.catch_up(edit self, now: Moment) {
 
   // Threads that read the clock and then wait for a lock report their times out of order.
   @now = max(@now, now)
-  while @deadlines.first_overdue(@now) is some((visitor, _)) { @forget(visitor) }
+  while @deadlines.first_overdue(@now) is some((visitor, deadline)) {
+    @pace.pass_time(deadline, @line.size(), @seats.size)
+    @forget(visitor)
+  }
+
+  @pace.pass_time(@now, @line.size(), @seats.size)
   if @is_open() and not was_open { @shuffle_line() }
   @fill_seats()
 }
@@ -126,8 +133,9 @@ fn Room.fill_seats(edit self) {
 }
 
 fn Room.forget(edit self, visitor: Visitor) {
+  if @line.has(visitor) { @pace.note_given_up() }
   @line.leave(visitor)
-  @seats.swap_remove(visitor)
+  if @seats.swap_remove(visitor) is not none { @pace.note_seat_freed() }
   @deadlines.remove(visitor)
 }
 
@@ -152,5 +160,6 @@ fn Room.check_in(edit self, visitor: Visitor) -> Status {
 fn Room.check_in_line(edit self, visitor: Visitor) -> Status {
   ahead = @line.ahead_of(visitor) else return :unknown
   @deadlines.extend(visitor, @now + @settings.max_absence)
-  if @is_open() { :waiting(ahead + 1) } else { :early(@settings.opens_at - @now) }
+  if not @is_open() { return :early(@settings.opens_at - @now) }
+  :waiting(ahead + 1, @pace.wait_at(ahead + 1))
 }

@@ -20,7 +20,7 @@ fn busy_room() -> Room {
 }
 
 fn Status.position(self) -> Size? {
-  if self is :waiting(position) { position } else { none }
+  if self is :waiting(position, _) { position } else { none }
 }
 
 test "visitors are invited until the seats are taken, and then line up in order" {
@@ -162,4 +162,21 @@ test "someone who comes at the moment of opening is behind everyone who came ear
   var room = empty_room(1)
   for id in 10..30 { _ = room.arrive(Visitor(id), at(-1us)) }
   expect room.arrive(ann, at(0s)).position() == 20
+}
+
+fn Status.estimated_wait(self) -> Duration? {
+  if self is :waiting(_, wait) { wait } else { none }
+}
+
+test "the first estimates are a typical session for each roomful ahead" {
+  var room = empty_room(2)
+  for visitor in [ann, bob] { _ = room.arrive(visitor, at(0s)) }
+  expect room.arrive(cat, at(0s)).estimated_wait() == 5m
+  expect room.arrive(dan, at(0s)).estimated_wait() == 10m
+}
+
+test "a night with no calls doesn't count as one long session" {
+  var room = busy_room()
+  _ = room.arrive(ann, at(12h))
+  expect room.arrive(bob, at(12h)).estimated_wait() is some(wait) and 9m <= wait <= 11m
 }

@@ -4,6 +4,8 @@ pub data Settings {
   capacity: Size,
   // When the doors open. Nobody is invited before then.
   opens_at: Moment,
+  // A first guess at how long a session lasts. Estimated waits start from it, and then learn.
+  typical_session: Duration = 10m,
   // How long a place is kept after the visitor's last call.
   max_absence: Duration = 2m,
   // How long a visitor has to enter, from the first reply that says they're invited.
@@ -12,7 +14,8 @@ pub data Settings {
   session_idle: Duration = 15m,
 }
   where capacity >= 1, "capacity must be at least 1",
-    // Or else a visitor who missed the reply with their invitation could lose it in a brief
-    // absence.
+    // Or else a visitor who missed their invitation's reply could lose it in a brief absence.
     invitation_time >= max_absence, "invitation_time must be at least max_absence",
-    max_absence > 0s and session_idle > 0s, "max_absence and session_idle must be positive"
+    max_absence > 0s, "max_absence must be positive",
+    session_idle > 0s, "session_idle must be positive",
+    typical_session > 0s, "typical_session must be positive"

@@ -1,0 +1,63 @@
+// Learns how fast the line moves, to estimate waits. Nothing here affects who gets in.
+
+import ./settings { Settings }
+
+// How long it takes for what was seen of people giving up to fade to about a third of its weight.
+const memory_seconds = 1800.0
+
+// It's assumed that this much waiting was seen with nobody giving up, so that the first few who do
+// can't make the line look as if it's melting away.
+const assumed_waiting_seconds = 3600.0
+
+pub type Pace {
+  capacity: F64,
+  counted_until: Moment,
+  // A moving average of how long a seat is held, by sessions and by unused invitations alike.
+  hold_seconds: F64,
+  // How many have given up lately, and how long everyone has spent in line over the same period.
+  given_up: F64 = 0.0,
+  waiting_seconds: F64 = 0.0,
+}
+
+pub fn Pace.new(settings: Settings, now: Moment) -> Pace {
+  Pace {
+    capacity: F64(settings.capacity),
+    counted_until: now,
+    hold_seconds: settings.typical_session.float_seconds(),
+  }
+}
+
+// Records that this many were in line, and this many held seats, from the last call until now.
+pub fn Pace.pass_time(edit self, now: Moment, in_line: Size, seated: Size) {
+  seconds = (now - @counted_until).float_seconds()
+  @counted_until = now
+
+  // A seat's time counts as it passes. If it only counted at the end, the first sessions to finish,
+  // which are the short ones, would pass for typical.
+  @hold_seconds += seconds * F64(seated) / @seats_averaged()
+
+  fade = (-seconds / memory_seconds).exp()
+  @given_up *= fade
+  @waiting_seconds = @waiting_seconds * fade + seconds * F64(in_line)
+}
+
+pub fn Pace.note_seat_freed(edit self) { @hold_seconds *= 1.0 - 1.0 / @seats_averaged() }
+
+pub fn Pace.note_given_up(edit self) { @given_up += 1.0 }
+
+// Estimates the time until the visitor at this position is invited, in whole seconds.
+pub fn Pace.wait_at(self, position: Size) -> Duration {
+  if_all_stay = F64(position) * @hold_seconds / @capacity
+
+  // With n ahead, the line moves at capacity / hold_seconds + n * give_up_rate. Adding up the time
+  // that each step takes gives a logarithm, which is too imprecise to use when it hardly matters.
+  give_up_rate = @given_up / (@waiting_seconds + assumed_waiting_seconds)
+  thinning = give_up_rate * if_all_stay
+  seconds = if thinning < 0.000_001 { if_all_stay } else { (1.0 + thinning).ln() / give_up_rate }
+
+  Duration.from_seconds(seconds.ceil().to_int_clamped(low: 1))
+}
+
+// About how many of the latest seats the average is of. Sessions that begin together at opening
+// tend to end together, so it spans more than one roomful.
+fn Pace.seats_averaged(self) -> F64 { 2.0 * @capacity + 20.0 }
