@@ -10,6 +10,7 @@ import ./room/deadlines { Deadlines }
 import ./room/line { Line }
 import ./room/lottery
 import ./room/pace { Pace }
+import ./room/polling
 import ./room/settings
 import ./room/visitor
 
@@ -20,9 +21,9 @@ pub type Visitor = visitor.Visitor
 // What to tell a visitor.
 pub type Status =
   // The doors aren't open yet, so there's no position. Everyone who is here then is shuffled.
-  | early(opens_in: Duration)
+  | early(opens_in: Duration, poll_after: Duration)
   // In line. Position 1 is next, so `position - 1` people are ahead.
-  | waiting(position: Size, estimated_wait: Duration)
+  | waiting(position: Size, estimated_wait: Duration, poll_after: Duration)
   // A seat is being held. Call `enter` by this time to take it.
   | invited(until: Moment)
   // Has a session, which ends after this time unless there's another call. This is the only status
@@ -160,6 +161,10 @@ fn Room.check_in(edit self, visitor: Visitor) -> Status {
 fn Room.check_in_line(edit self, visitor: Visitor) -> Status {
   ahead = @line.ahead_of(visitor) else return :unknown
   @deadlines.extend(visitor, @now + @settings.max_absence)
-  if not @is_open() { return :early(@settings.opens_at - @now) }
-  :waiting(ahead + 1, @pace.wait_at(ahead + 1))
+  if not @is_open() {
+    return :early(@settings.opens_at - @now, polling.delay_before_opening(@settings, visitor))
+  }
+
+  wait = @pace.wait_at(ahead + 1)
+  :waiting(ahead + 1, wait, polling.delay_in_line(@settings, visitor, wait))
 }

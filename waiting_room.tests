@@ -20,7 +20,7 @@ fn busy_room() -> Room {
 }
 
 fn Status.position(self) -> Size? {
-  if self is :waiting(position, _) { position } else { none }
+  if self is :waiting(position, _, _) { position } else { none }
 }
 
 test "visitors are invited until the seats are taken, and then line up in order" {
@@ -50,8 +50,8 @@ test "nobody enters without an invitation" {
 
 test "nobody is invited before opening" {
   var room = empty_room(1)
-  expect room.arrive(ann, at(-10s)) == :early(10s)
-  expect room.enter(ann, at(-1us)) is :early(_)
+  expect room.arrive(ann, at(-10s)) is :early(opens_in, _) and opens_in == 10s
+  expect room.enter(ann, at(-1us)) is :early(_, _)
   expect room.poll(ann, at(0s)) is :invited(_)
 }
 
@@ -165,7 +165,7 @@ test "someone who comes at the moment of opening is behind everyone who came ear
 }
 
 fn Status.estimated_wait(self) -> Duration? {
-  if self is :waiting(_, wait) { wait } else { none }
+  if self is :waiting(_, wait, _) { wait } else { none }
 }
 
 test "the first estimates are a typical session for each roomful ahead" {
@@ -179,4 +179,15 @@ test "a night with no calls doesn't count as one long session" {
   var room = busy_room()
   _ = room.arrive(ann, at(12h))
   expect room.arrive(bob, at(12h)).estimated_wait() is some(wait) and 9m <= wait <= 11m
+}
+
+test "someone who polls when they're told keeps their place, even if every other poll is lost" {
+  var room = empty_room(1), time = -1h
+  _ = room.arrive(bob, at(time))
+  while time < 0s {
+    :early(_, poll_after) = room.poll(bob, at(time)) else panic("Bob lost his place")
+    time += poll_after * 2
+  }
+
+  expect room.poll(bob, at(time)) is :invited(_)
 }

@@ -1,0 +1,24 @@
+// Decides when a visitor should poll again.
+
+import ./settings { Settings }
+import ./visitor { Visitor }
+
+// Those near the front poll often, since a seat is idle until its visitor hears of it.
+pub fn delay_in_line(settings: Settings, visitor: Visitor, estimated_wait: Duration) -> Duration {
+  claim settings.shortest_poll <= result <= settings.longest_poll
+
+  spread(settings, visitor, min(estimated_wait / 4, settings.longest_poll))
+}
+
+// This doesn't aim at the opening, which would bring the whole crowd back in the same second.
+pub fn delay_before_opening(settings: Settings, visitor: Visitor) -> Duration {
+  claim settings.shortest_poll <= result <= settings.longest_poll
+
+  spread(settings, visitor, settings.longest_poll)
+}
+
+// Takes up to a quarter off a delay, so that visitors who came together drift apart. It goes by the
+// id and not the lottery's draw, which mustn't show before opening.
+fn spread(settings: Settings, visitor: Visitor, delay: Duration) -> Duration {
+  max(delay - delay / 1024 * Int(u8.wrap(i128(visitor))), settings.shortest_poll)
+}
