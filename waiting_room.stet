@@ -54,7 +54,8 @@ export fn Room.new(settings: Settings, secret: Secret, now: Moment) -> Room {
   Room { settings, secret, now, pace: Pace(settings, now) }
 }
 
-// Gives a new visitor a place. For one who is already here, it's the same as `poll`.
+// Gives a new visitor a place. For one who is already here, it's the same as `poll`. Whoever knows
+// a visitor's id can use their place, so make it up at random.
 export fn Room.arrive(edit self, visitor: Visitor, now: Moment) -> Status {
   @catch_up(now)
   if not @knows(visitor) {

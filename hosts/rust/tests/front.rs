@@ -1,0 +1,114 @@
+use front::Front;
+use std::sync::atomic::{AtomicUsize, Ordering::SeqCst};
+use std::thread;
+use std::time::{Duration, SystemTime};
+use stet_waiting_room::{stet::Micros, Counts, Settings, Status};
+
+const OPENING: u64 = 3600;
+
+fn at(seconds: u64) -> SystemTime {
+    SystemTime::UNIX_EPOCH + Duration::from_secs(seconds)
+}
+
+fn front(capacity: usize) -> Front {
+    Front::new(&Settings::with_defaults(capacity, at(OPENING)), at(0)).unwrap()
+}
+
+fn first_visit(front: &Front, seconds: u64) -> String {
+    front.visit(None, at(seconds)).unwrap().set_cookie.unwrap()
+}
+
+fn position(status: Status) -> Option<usize> {
+    match status {
+        Status::Waiting { position, .. } => Some(position),
+        _ => None,
+    }
+}
+
+#[test]
+fn a_visitor_waits_is_invited_and_enters() {
+    let front = front(1);
+    let (ann, bob) = (first_visit(&front, OPENING), first_visit(&front, OPENING));
+    assert_eq!(front.counts(at(OPENING)).unwrap(), Counts { waiting: 1, invited: 0, inside: 1 });
+    assert_eq!(position(front.poll(&bob, at(OPENING + 5)).unwrap()), Some(1));
+
+    front.sign_out(&ann, at(OPENING + 10)).unwrap();
+    let invitation = front.poll(&bob, at(OPENING + 20)).unwrap();
+    assert_eq!(invitation, Status::Invited { until: at(OPENING + 200) });
+    let session = front.visit(Some(&bob), at(OPENING + 21)).unwrap().status;
+    assert_eq!(session, Status::Inside { until: at(OPENING + 921) });
+}
+
+#[test]
+fn a_reload_keeps_the_cookie_and_the_place_until_the_absence_is_too_long() {
+    let front = front(1);
+    let [_ann, bob, cat] = [0; 3].map(|_| first_visit(&front, OPENING));
+
+    let reload = front.visit(Some(&cat), at(OPENING + 120)).unwrap();
+    assert_eq!((position(reload.status), reload.set_cookie), (Some(2), None));
+
+    let too_late = front.visit(Some(&bob), at(OPENING + 121)).unwrap();
+    assert_eq!(position(too_late.status), Some(2));
+    assert_ne!(too_late.set_cookie.unwrap(), bob);
+}
+
+#[test]
+fn a_made_up_cookie_is_replaced() {
+    let front = front(1);
+    for cookie in ["", "not hex", "00000000000000000000000000000001", &"f".repeat(33)] {
+        assert_ne!(front.visit(Some(cookie), at(0)).unwrap().set_cookie.unwrap(), cookie);
+        assert_eq!(front.poll(cookie, at(0)).unwrap(), Status::Unknown);
+    }
+}
+
+#[test]
+fn bad_settings_are_refused_with_the_reason() {
+    let good = Settings::with_defaults(1, at(OPENING));
+    let seconds = Micros::from_secs;
+    for (settings, reason) in [
+        (Settings { capacity: 0, ..good }, "capacity must be at least 1"),
+        (Settings { shortest_poll: seconds(0), ..good }, "shortest_poll must be positive"),
+        (Settings { shortest_poll: seconds(31), ..good }, "at most longest_poll"),
+        (Settings { max_absence: seconds(59), ..good }, "at least twice longest_poll"),
+        (Settings { invitation_time: seconds(119), ..good }, "at least max_absence"),
+        (Settings { session_idle: seconds(0), ..good }, "session_idle must be positive"),
+        (Settings { typical_session: seconds(-1), ..good }, "typical_session must be positive"),
+    ] {
+        let error = Front::new(&settings, at(0)).err().unwrap().to_string();
+        assert!(error.contains(reason), "{error}");
+    }
+}
+
+#[test]
+fn many_threads_at_once_never_overfill_the_portal_or_move_back() {
+    let front = front(3);
+    let in_portal = AtomicUsize::new(0);
+    let use_portal_once = || {
+        let cookie = first_visit(&front, OPENING);
+        let mut last_position = usize::MAX;
+        loop {
+            match front.visit(Some(&cookie), at(OPENING)).unwrap().status {
+                Status::Inside { .. } => break,
+                Status::Waiting { position, .. } => {
+                    assert!(position <= last_position);
+                    last_position = position;
+                    thread::yield_now();
+                }
+                other => panic!("unexpected {other:?}"),
+            }
+        }
+
+        let together = in_portal.fetch_add(1, SeqCst) + 1;
+        thread::yield_now();
+        in_portal.fetch_sub(1, SeqCst);
+        front.sign_out(&cookie, at(OPENING)).unwrap();
+        assert!(together <= 3);
+    };
+
+    thread::scope(|scope| {
+        for _ in 0..12 {
+            scope.spawn(|| (0..100).for_each(|_| use_portal_once()));
+        }
+    });
+    assert_eq!(front.counts(at(OPENING)).unwrap(), Counts { waiting: 0, invited: 0, inside: 0 });
+}
