@@ -1,0 +1,44 @@
+use std::time::{Duration, Instant, SystemTime};
+use stet_waiting_room::{Counts, Room, Settings, Status};
+
+const VISITORS: usize = 1_000_000;
+const CAPACITY: usize = 1000;
+
+fn timed<T>(what: &str, work: impl FnOnce() -> T) -> T {
+    let start = Instant::now();
+    let result = work();
+    println!("{what}: {:.0?}", start.elapsed());
+    result
+}
+
+#[test]
+fn a_million_visitors_each_get_their_own_position_and_are_forgotten_when_they_go() {
+    let at = |seconds| SystemTime::UNIX_EPOCH + Duration::from_secs(seconds);
+    let mut room = Room::new(&Settings::with_defaults(CAPACITY, at(60)), &[7; 16], at(0)).unwrap();
+    let ids = || {
+        (1..=VISITORS as i128).map(|n| n.wrapping_mul(0x5851_f42d_4c95_7f2d_1405_7b7e_f767_814f))
+    };
+
+    timed("all arrive", || {
+        for id in ids() {
+            assert!(matches!(room.arrive(id, at(0)).unwrap(), Status::Early { .. }));
+        }
+    });
+
+    let counts = timed("the doors open", || room.counts(at(60)).unwrap());
+    assert_eq!(counts, Counts { waiting: VISITORS - CAPACITY, invited: CAPACITY, inside: 0 });
+
+    let mut positions: Vec<usize> = timed("all poll", || {
+        ids()
+            .filter_map(|id| match room.poll(id, at(61)).unwrap() {
+                Status::Waiting { position, .. } => Some(position),
+                _ => None,
+            })
+            .collect()
+    });
+    positions.sort();
+    assert!(positions.into_iter().eq(1..=VISITORS - CAPACITY));
+
+    let counts = timed("all run out of time at once", || room.counts(at(600)).unwrap());
+    assert_eq!(counts, Counts { waiting: 0, invited: 0, inside: 0 });
+}
