@@ -48,6 +48,14 @@ pub type Room {
   deadlines: Deadlines = Deadlines(),
   pace: Pace,
 }
+  // The portal is never overfull, and nobody gets in before opening.
+  claim @seats.size <= @settings.capacity
+  claim @is_open() or @seats.is_empty()
+  claim every method { @settings == old @settings }
+  // Everyone who is here has a deadline, and either a place in line or a seat.
+  claim every visitor: Visitor {
+    Int(@line.has(visitor)) + Int(@seats.has(visitor)) == Int(@deadlines.until.has(visitor))
+  }
 
 // Makes an empty room. The secret decides the shuffle, so it should be sixteen fresh random bytes.
 export fn Room.new(settings: Settings, secret: Secret, now: Moment) -> Room {

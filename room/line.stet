@@ -1,7 +1,7 @@
 // A line that visitors join at the back and may leave from anywhere. Every operation takes
 // logarithmic time (amortized), and memory follows the number who are in line now.
 
-import ./tally { Tally }
+import ./tally { Tally, counts_grow, filled_before, vacating_lowers_counts }
 import ./visitor { Visitor }
 
 // A visitor who leaves is only marked vacant in the tally, so that nobody else has to move.
@@ -11,10 +11,60 @@ pub type Line {
   tally: Tally = Tally(),
   front: Size = 0,  // Every slot before this one is vacant.
 }
+  claim @tally.filled.size == @slots.size
+  claim every visitor, slot in @slot_of {
+    slot < @slots.size and @slots[slot] == visitor and @tally.filled[slot]
+  }
+  claim every slot, visitor in @slots { not @tally.filled[slot] or @slot_of.get(visitor) == slot }
+  claim @slot_of.size == filled_before(@tally.filled, @slots.size)
+  claim @front <= @slots.size and filled_before(@tally.filled, @front) == 0
+
+// How many are ahead of a visitor, or -1 if they aren't in line.
+pub spec fn Line.rank(self, visitor: Visitor) -> Int {
+  claim -1 <= result < @size()
+  claim (result >= 0) == @has(visitor)
+
+  slot = @slot_of.get(visitor) else return -1
+  filled_before(@tally.filled, slot)
+}
+
+// The line has just these visitors, in this order.
+pub spec fn Line.is_in_order(self, visitors: [Visitor]) -> Bool {
+  visitors.size == @size()
+    and (every index, visitor in visitors { @rank(visitor) == index })
+    and (every visitor: Visitor { not @has(visitor) or visitors[@rank(visitor)] == visitor })
+}
+
+// This is what `was` becomes if the visitor leaves: those behind move up by one.
+pub spec fn Line.is_without(self, visitor: Visitor, was: Line) -> Bool {
+  not @has(visitor) and every other: Visitor {
+    other == visitor
+      or @rank(other) == was.rank(other) - Int(0 <= was.rank(visitor) < was.rank(other))
+  }
+}
+
+pub proof fn ranks_differ(line: Line) {
+  claim every a: Visitor {
+    every b: Visitor {
+      if line.has(a) and line.rank(a) == line.rank(b) { a == b }
+    }
+  }
+}
 
 pub fn Line.of(visitors: [Visitor]) -> Line {
+  proved require every j in 0..visitors.size {
+    every i in 0..j { visitors[i] != visitors[j] }
+  }
+
+  claim result.is_in_order(visitors)
+
   var line = Line {}
-  for visitor in visitors { line.join(visitor) }
+  for index, visitor in visitors {
+    invariant line.is_in_order(visitors[..index])
+
+    line.join(visitor)
+  }
+
   line
 }
 
@@ -24,13 +74,24 @@ pub fn Line.has(self, visitor: Visitor) -> Bool { @slot_of.has(visitor) }
 
 // Returns how many are ahead of a visitor, or none if they aren't in line.
 pub fn Line.ahead_of(self, visitor: Visitor) -> Size? {
+  claim (result else -1) == @rank(visitor)
+
   @tally.count_before(try @slot_of.get(visitor))
 }
 
 // Returns everyone in line, from the front.
 pub fn Line.visitors(self) -> List<Visitor> {
+  claim @is_in_order(result)
+
   var visitors = List<Visitor>()
   for slot, visitor in @slots {
+    invariant visitors.size == filled_before(@tally.filled, slot)
+    invariant every index, listed in visitors { @rank(listed) == index }
+    invariant every earlier in 0..slot {
+      not @tally.filled[earlier]
+        or visitors.get(filled_before(@tally.filled, earlier)) == @slots[earlier]
+    }
+
     if @tally.filled[slot] { visitors.push(visitor) }
   }
 
@@ -38,7 +99,9 @@ pub fn Line.visitors(self) -> List<Visitor> {
 }
 
 pub fn Line.join(edit self, visitor: Visitor) {
-  require not @has(visitor)
+  proved require not @has(visitor)
+  claim @rank(visitor) == old @size() and @size() == old @size() + 1
+  claim every other: Visitor { other == visitor or @rank(other) == (old self).rank(other) }
 
   @slot_of[visitor] = @slots.size
   @slots.push(visitor)
@@ -47,16 +110,40 @@ pub fn Line.join(edit self, visitor: Visitor) {
 
 // Does nothing if the visitor isn't in line.
 pub fn Line.leave(edit self, visitor: Visitor) {
+  claim @is_without(visitor, old self)
+  claim @size() == old @size() - Int((old self).has(visitor))
+
+  proof counts_grow(@tally.filled)
   slot = @slot_of.swap_remove(visitor) else return
+  proof vacating_lowers_counts(@tally.filled, slot)
   @tally.vacate(slot)
+  prove @is_without(visitor, old self)
 
   // Waiting until most slots are vacant spreads the cost of closing up over those who left.
-  if @slots.size > 4 * @size() { self = Line.of(@visitors()) }
+  if @slots.size > 4 * @size() { @close_up() }
+}
+
+fn Line.close_up(edit self) {
+  claim @size() == old @size()
+  claim every visitor: Visitor { @rank(visitor) == (old self).rank(visitor) }
+
+  self = Line.of(@visitors())
 }
 
 // Removes and returns whoever is at the front.
 pub fn Line.pop_first(edit self) -> Visitor? {
-  while @front < @slots.size and not @tally.filled[@front] { @front += 1 }
+  claim if result is some(first) { (old self).rank(first) == 0 and @is_without(first, old self) }
+  claim @size() == max(old @size() - 1, 0)
+  claim if result is none {
+    @size() == 0 and every visitor: Visitor { not (old self).has(visitor) }
+  }
+
+  while @front < @slots.size and not @tally.filled[@front] {
+    invariant @front <= @slots.size and filled_before(@tally.filled, @front) == 0
+
+    @front += 1
+  }
+
   first = try @slots.get(@front)
   @leave(first)
   first

@@ -5,7 +5,11 @@ pub type Tally { pub readonly filled: List<Bool> = [], counts: List<Size> = [] }
   claim @counts.size == @filled.size
   claim every node in 0..@counts.size { @counts[node] == filled_in_span(@filled, node) }
 
-pub fn Tally.new() -> Tally { Tally {} }
+pub fn Tally.new() -> Tally {
+  claim result.filled.is_empty()
+
+  Tally {}
+}
 
 // Each node of the tree counts a span of slots, which starts here and ends with the node's own.
 fn span_start(node: Size) -> Size {
@@ -81,5 +85,13 @@ pub proof fn vacating_lowers_counts(filled: [Bool], slot: Int) {
   claim every end in 0..=filled.size {
     filled_before(filled.with_item_at(slot, false), end)
       == filled_before(filled, end) - Int(slot < end)
+  }
+}
+
+pub proof fn counts_grow(filled: [Bool]) {
+  claim every end in 0..=filled.size {
+    every slot in 0..end {
+      filled_before(filled, slot) + Int(filled[slot]) <= filled_before(filled, end)
+    }
   }
 }
