@@ -6,8 +6,10 @@
 
 pub module
 
+part room/rules, room/steps
+
 import ./room/deadlines { Deadlines }
-import ./room/line { Line }
+import ./room/line { Line, ranks_differ }
 import ./room/lottery
 import ./room/pace { Pace }
 import ./room/polling
@@ -56,6 +58,12 @@ pub type Room {
   claim every visitor: Visitor {
     Int(@line.has(visitor)) + Int(@seats.has(visitor)) == Int(@deadlines.until.has(visitor))
   }
+  // No call costs anyone their place, moves them back or lets another pass them. `depart` claims
+  // the same for everyone but the visitor who departs.
+  claim every pub method except [depart] {
+    every visitor: Visitor { @was_fair_to(visitor, old self) }
+  }
+  claim every pub method { @wastes_no_seat() and @has_nobody_overdue() }
 
 // Makes an empty room. The secret decides the shuffle, so it should be sixteen fresh random bytes.
 export fn Room.new(settings: Settings, secret: Secret, now: Moment) -> Room {
@@ -65,6 +73,9 @@ export fn Room.new(settings: Settings, secret: Secret, now: Moment) -> Room {
 // Gives a new visitor a place. For one who is already here, it's the same as `poll`. Whoever knows
 // a visitor's id can use their place, so make it up at random.
 export fn Room.arrive(edit self, visitor: Visitor, now: Moment) -> Status {
+  claim @now == max(old @now, now)
+  claim @backs_up(result, visitor) and result is not :unknown
+
   @catch_up(now)
   if not @knows(visitor) {
     @line.join(visitor)
@@ -77,6 +88,9 @@ export fn Room.arrive(edit self, visitor: Visitor, now: Moment) -> Status {
 
 // Says where a visitor stands, and notes that they're still present.
 export fn Room.poll(edit self, visitor: Visitor, now: Moment) -> Status {
+  claim @now == max(old @now, now)
+  claim @backs_up(result, visitor)
+
   @catch_up(now)
   @check_in(visitor)
 }
@@ -84,6 +98,9 @@ export fn Room.poll(edit self, visitor: Visitor, now: Moment) -> Status {
 // Turns an invitation into a session. For anyone else, it's the same as `poll`. Call it for every
 // request to the portal, since that keeps a session alive, and finds out if it has ended.
 export fn Room.enter(edit self, visitor: Visitor, now: Moment) -> Status {
+  claim @now == max(old @now, now)
+  claim @backs_up(result, visitor) and result is not :invited(_)
+
   @catch_up(now)
   if @seats.has(visitor) { @seats[visitor] = :inside }
   @check_in(visitor)
@@ -92,6 +109,10 @@ export fn Room.enter(edit self, visitor: Visitor, now: Moment) -> Status {
 // Gives up a visitor's place, invitation or session, if they have one. Call it when they sign out
 // or ask to leave, and not when a page or a connection closes, as it does in a reload.
 export fn Room.depart(edit self, visitor: Visitor, now: Moment) {
+  claim @now == max(old @now, now)
+  claim @backs_up(:unknown, visitor)
+  claim every other: Visitor { other == visitor or @was_fair_to(other, old self) }
+
   @catch_up(now)
   @forget(visitor)
   @fill_seats()
@@ -99,6 +120,9 @@ export fn Room.depart(edit self, visitor: Visitor, now: Moment) {
 
 // Counts the visitors, for monitoring. It takes time in proportion to the seats in use.
 export fn Room.counts(edit self, now: Moment) -> Counts {
+  claim @now == max(old @now, now)
+  claim result.invited + result.inside == @seats.size and result.waiting == @line.size()
+
   @catch_up(now)
   Counts {
     waiting: @line.size(),
@@ -112,21 +136,37 @@ fn Room.is_open(self) -> Bool { @now >= @settings.opens_at }
 fn Room.knows(self, visitor: Visitor) -> Bool { @deadlines.until.has(visitor) }
 
 fn Room.catch_up(edit self, now: Moment) {
+  claim @now == max(old @now, now)
+  claim every visitor: Visitor { @was_fair_to(visitor, old self) }
+  claim every visitor: Visitor { @knows(visitor) == (old self).is_kept_until(visitor, @now) }
+  claim @wastes_no_seat() and @has_nobody_overdue()
+
   was_open = @is_open()
 
   // Threads that read the clock and then wait for a lock report their times out of order.
   @now = max(@now, now)
-  while @deadlines.first_overdue(@now) is some((visitor, deadline)) {
-    @pace.pass_time(deadline, @line.size(), @seats.size)
-    @forget(visitor)
-  }
-
-  @pace.pass_time(@now, @line.size(), @seats.size)
+  @drop_overdue()
   if @is_open() and not was_open { @shuffle_line() }
   @fill_seats()
 }
 
+fn Room.drop_overdue(edit self) {
+  claim @now == old @now and @has_nobody_overdue() and @only_dropped_overdue(old self)
+
+  while @deadlines.first_overdue(@now) is some((visitor, deadline)) {
+    invariant @now == old @now and @settings == old @settings and @only_dropped_overdue(old self)
+
+    @pace.pass_time(deadline, @line.size(), @seats.size)
+    proof ranks_differ(@line)
+    @forget(visitor)
+  }
+
+  @pace.pass_time(@now, @line.size(), @seats.size)
+}
+
 fn Room.shuffle_line(edit self) {
+  claim identical(self, Room { ..old self, line: @line })
+
   var early = @line.visitors()
   lottery.shuffle(edit early, @secret)
   @line = Line.of(early)
@@ -135,14 +175,26 @@ fn Room.shuffle_line(edit self) {
 // Invites strictly in order. Someone who is away isn't skipped: their seat waits for them, as their
 // place would have.
 fn Room.fill_seats(edit self) {
+  claim @wastes_no_seat() and @only_seated_the_front(old self)
+
   if not @is_open() { return }
   while @seats.size < @settings.capacity {
+    invariant @only_seated_the_front(old self)
+
+    proof ranks_differ(@line)
     first = @line.pop_first() else return
     @seats[first] = :reserved
   }
 }
 
 fn Room.forget(edit self, visitor: Visitor) {
+  claim @now == old @now and not @knows(visitor)
+  claim @line.is_without(visitor, old @line)
+    and @deadlines.matches_apart_from(visitor, old @deadlines)
+  claim every other: Visitor {
+    other == visitor or @seats.get(other) == (old @seats).get(other)
+  }
+
   if @line.has(visitor) { @pace.note_given_up() }
   @line.leave(visitor)
   if @seats.swap_remove(visitor) is not none { @pace.note_seat_freed() }
@@ -151,6 +203,8 @@ fn Room.forget(edit self, visitor: Visitor) {
 
 // Renews a visitor's deadline, and returns their status.
 fn Room.check_in(edit self, visitor: Visitor) -> Status {
+  claim @backs_up(result, visitor) and @only_renewed(visitor, old self)
+
   match @seats.get(visitor) {
     none => @check_in_line(visitor)
     some(:reserved) => {

@@ -21,6 +21,8 @@ pub type Line {
 
 // How many are ahead of a visitor, or -1 if they aren't in line.
 pub spec fn Line.rank(self, visitor: Visitor) -> Int {
+  opaque
+
   claim -1 <= result < @size()
   claim (result >= 0) == @has(visitor)
 
@@ -40,6 +42,13 @@ pub spec fn Line.is_without(self, visitor: Visitor, was: Line) -> Bool {
   not @has(visitor) and every other: Visitor {
     other == visitor
       or @rank(other) == was.rank(other) - Int(0 <= was.rank(visitor) < was.rank(other))
+  }
+}
+
+// This is `was` with some visitors gone, and the rest in the same order.
+pub spec fn Line.is_rest_of(self, was: Line) -> Bool {
+  (every visitor: Visitor { @rank(visitor) <= was.rank(visitor) }) and every a: Visitor {
+    every b: Visitor { not 0 <= @rank(a) < @rank(b) or was.rank(a) < was.rank(b) }
   }
 }
 

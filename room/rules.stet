@@ -1,0 +1,70 @@
+// The terms that the room's claims are written in.
+
+part of waiting_room
+
+// The visitor's place, invitation or session is kept until at least this time.
+spec fn Room.is_kept_until(self, visitor: Visitor, time: Moment) -> Bool {
+  @deadlines.until.get(visitor) is some(until) and until >= time
+}
+
+// The first visitor has a seat or a place, and the second is in line behind them.
+spec fn Room.is_ahead(self, first: Visitor, second: Visitor) -> Bool {
+  @line.has(second)
+    and (@seats.has(first) or (@line.has(first) and @line.rank(first) < @line.rank(second)))
+}
+
+// Since `was`, the visitor has lost nothing, unless their time has run out.
+spec fn Room.was_fair_to(self, visitor: Visitor, was: Room) -> Bool {
+  not was.is_kept_until(visitor, @now)
+    or (@kept_promises_to(visitor, was) and @kept_place_of(visitor, was))
+}
+
+spec fn Room.kept_promises_to(self, visitor: Visitor, was: Room) -> Bool {
+  was.deadlines.until.get(visitor) is some(until)
+    and @is_kept_until(visitor, until)
+    and (not was.seats.has(visitor) or @seats.has(visitor))
+    and (was.seats.get(visitor) != some(:inside) or @seats.get(visitor) == some(:inside))
+}
+
+// The count ahead hasn't risen, and nobody has passed. Only the shuffle at opening is let off, and
+// even that puts nobody ahead who wasn't already here.
+spec fn Room.kept_place_of(self, visitor: Visitor, was: Room) -> Bool {
+  is_opening = @is_open() and not was.is_open()
+  (is_opening or @line.rank(visitor) <= was.line.rank(visitor)) and every other: Visitor {
+    not @is_ahead(other, visitor)
+      or (was.is_kept_until(other, @now) and (is_opening or was.is_ahead(other, visitor)))
+  }
+}
+
+// Nobody waits while a seat is free.
+spec fn Room.wastes_no_seat(self) -> Bool {
+  not @is_open() or @line.size() == 0 or @seats.size == @settings.capacity
+}
+
+// Nobody holds a place or a seat after their time has run out.
+spec fn Room.has_nobody_overdue(self) -> Bool {
+  every visitor: Visitor { not @knows(visitor) or @is_kept_until(visitor, @now) }
+}
+
+// The status is true of the visitor, and what it promises is on record.
+spec fn Room.backs_up(self, status: Status, visitor: Visitor) -> Bool {
+  match status {
+    :early(opens_in, poll_after) => not @is_open()
+      and opens_in == @settings.opens_at - @now
+      and @allows_absence(visitor, poll_after)
+    :waiting(position, _, poll_after) =>
+      @is_open() and position == @line.rank(visitor) + 1 and @allows_absence(visitor, poll_after)
+    :invited(until) =>
+      @seats.get(visitor) == some(:invited) and @deadlines.until.get(visitor) == until
+    :inside(until) =>
+      @seats.get(visitor) == some(:inside) and @deadlines.until.get(visitor) == until
+    :unknown => not @line.has(visitor) and not @seats.has(visitor)
+  }
+}
+
+// The visitor's place is kept for a full absence from now, which is time to miss one poll.
+spec fn Room.allows_absence(self, visitor: Visitor, poll_after: Duration) -> Bool {
+  @line.has(visitor)
+    and @is_kept_until(visitor, @now + @settings.max_absence)
+    and @settings.shortest_poll <= poll_after <= @settings.max_absence / 2
+}
