@@ -6,6 +6,9 @@
 
 pub module
 
+// A panic would close the handle, and lose everyone's place.
+must only panic explicitly
+
 part room/rules, room/steps
 
 import ./room/deadlines { Deadlines }
