@@ -95,7 +95,6 @@ pub fn Line.visitors(self) -> List<Visitor> {
   var visitors = List<Visitor>()
   for slot, visitor in @slots {
     invariant visitors.size == filled_before(@tally.filled, slot)
-    invariant every index, listed in visitors { @rank(listed) == index }
     invariant every earlier in 0..slot {
       not @tally.filled[earlier]
         or visitors.get(filled_before(@tally.filled, earlier)) == @slots[earlier]

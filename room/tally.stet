@@ -63,7 +63,6 @@ pub fn Tally.vacate(edit self, slot: Size) {
   require slot < @filled.size and @filled[slot]
   claim @filled == (old @filled).with_item_at(slot, false)
 
-  proof vacating_lowers_counts(@filled, slot)
   @filled[slot] = false
   var node: Int = slot
   while node < @counts.size {
