@@ -70,6 +70,9 @@ pub type Room {
 
 // Makes an empty room. The secret decides the shuffle, so it should be sixteen fresh random bytes.
 export fn Room.new(settings: Settings, secret: Secret, now: Moment) -> Room {
+  claim result.settings == settings and result.now == now
+  claim result.line.size() == 0 and result.seats.is_empty()
+
   Room { settings, secret, now, pace: Pace(settings, now) }
 }
 

@@ -52,6 +52,7 @@ pub spec fn Line.is_rest_of(self, was: Line) -> Bool {
   }
 }
 
+// Every rank is also below the size, so a rank is exactly the number of visitors with a lower one.
 pub proof fn ranks_differ(line: Line) {
   claim every a: Visitor {
     every b: Visitor {
