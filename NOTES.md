@@ -4,7 +4,7 @@
 - **How are no-shows "allowed for"?** Inviting extra people would break the capacity rule, so nothing is overbooked. An unused invitation lapses and goes to the next in line, and the estimated wait discounts people who give up.
 - **Is a visitor who keeps polling, but never accepts an invitation, "still present"?** Taken as no: the invitation lapses at the time that they were told, or they could hold a seat forever.
 - **What ends a session whose departure is never reported,** as when a tab is closed? Taken as a spell with no requests (`session_idle`). A session that stays busy has no time limit.
-- **Must the line survive a restart of the server?** Taken as no. It lives in memory.
+- **Must the line survive a restart or an outage of the server?** Taken as no. It lives in memory, and an outage that's longer than `max_absence` counts as everyone's absence, unless the server pauses the clock that it gives the room.
 
 ## Rules that must always hold
 1. **The portal is never overfull.** Active sessions and open invitations together never exceed capacity.
@@ -14,3 +14,14 @@
 5. **Nobody who came after me passes me** while I still hold my place, unless we both came before opening.
 6. **Coming earlier before opening gains nothing.** Everyone who is there at opening has the same chance.
 7. **I'm never kept waiting while a seat is free,** and nobody gets in before opening.
+
+## Other rules that a user would notice
+- The count of people ahead includes those who are briefly away, and leaves out those who are already invited.
+- If my turn comes while I'm away, the seat waits for as long as my place would have.
+- Polling or reloading doesn't prolong an invitation. For a visitor who is inside, a poll counts as activity.
+- A deadline is never brought forward, so a session lasts at least until its invitation would have lapsed.
+- A call at the exact moment of a deadline is in time. An arrival at the exact moment of opening is late.
+- Early visitors have to keep polling too, or they miss the shuffle.
+- Someone who departs, runs out of time or lets an invitation lapse starts again at the back.
+- A visitor is told to poll again after about a quarter of their estimated wait. Before opening it's about `longest_poll`, so the first invitations can take that long to be seen.
+- The estimated wait can rise as well as fall.
