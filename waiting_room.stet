@@ -61,12 +61,18 @@ pub type Room {
   claim every visitor: Visitor {
     Int(@line.has(visitor)) + Int(@seats.has(visitor)) == Int(@deadlines.until.has(visitor))
   }
+  // Nobody can build up time: what's left is never more than the settings allow at that stage.
+  claim every visitor, until in @deadlines.until { until <= @now + @longest_hold(visitor) }
   // No call costs anyone their place, moves them back or lets another pass them. `depart` claims
   // the same for everyone but the visitor who departs.
   claim every pub method except [depart] {
     every visitor: Visitor { @was_fair_to(visitor, old self) }
   }
   claim every pub method { @wastes_no_seat() and @has_nobody_overdue() }
+  // Only a visitor's own call moves their deadline. These three claim that of everyone else.
+  claim every pub method except [arrive, poll, enter] {
+    every visitor: Visitor { @gave_no_time_to(visitor, old self) }
+  }
 
 // Makes an empty room. The secret decides the shuffle, so it should be sixteen fresh random bytes.
 export fn Room.new(settings: Settings, secret: Secret, now: Moment) -> Room {
@@ -81,6 +87,8 @@ export fn Room.new(settings: Settings, secret: Secret, now: Moment) -> Room {
 export fn Room.arrive(edit self, visitor: Visitor, now: Moment) -> Status {
   claim @now == max(old @now, now)
   claim @backs_up(result, visitor) and result is not :unknown
+  claim @gave_due_time(result, visitor, old self)
+  claim every other: Visitor { other == visitor or @gave_no_time_to(other, old self) }
 
   @catch_up(now)
   if not @knows(visitor) {
@@ -96,6 +104,8 @@ export fn Room.arrive(edit self, visitor: Visitor, now: Moment) -> Status {
 export fn Room.poll(edit self, visitor: Visitor, now: Moment) -> Status {
   claim @now == max(old @now, now)
   claim @backs_up(result, visitor)
+  claim @gave_due_time(result, visitor, old self)
+  claim every other: Visitor { other == visitor or @gave_no_time_to(other, old self) }
 
   @catch_up(now)
   @check_in(visitor)
@@ -106,6 +116,8 @@ export fn Room.poll(edit self, visitor: Visitor, now: Moment) -> Status {
 export fn Room.enter(edit self, visitor: Visitor, now: Moment) -> Status {
   claim @now == max(old @now, now)
   claim @backs_up(result, visitor) and result is not :invited(_)
+  claim @gave_due_time(result, visitor, old self)
+  claim every other: Visitor { other == visitor or @gave_no_time_to(other, old self) }
 
   @catch_up(now)
   if @seats.has(visitor) { @seats[visitor] = :inside }
@@ -145,6 +157,10 @@ fn Room.catch_up(edit self, now: Moment) {
   claim @now == max(old @now, now)
   claim every visitor: Visitor { @was_fair_to(visitor, old self) }
   claim every visitor: Visitor { @knows(visitor) == (old self).is_kept_until(visitor, @now) }
+  claim every visitor: Visitor {
+    @gave_no_time_to(visitor, old self) and @only_reserved_for(visitor, old self)
+  }
+
   claim @wastes_no_seat() and @has_nobody_overdue()
 
   was_open = @is_open()
@@ -210,6 +226,7 @@ fn Room.forget(edit self, visitor: Visitor) {
 // Renews a visitor's deadline, and returns their status.
 fn Room.check_in(edit self, visitor: Visitor) -> Status {
   claim @backs_up(result, visitor) and @only_renewed(visitor, old self)
+  claim if (old self).has_nobody_overdue() { @gave_due_time(result, visitor, old self) }
 
   match @seats.get(visitor) {
     none => @check_in_line(visitor)

@@ -68,3 +68,35 @@ spec fn Room.allows_absence(self, visitor: Visitor, poll_after: Duration) -> Boo
     and @is_kept_until(visitor, @now + @settings.max_absence)
     and @settings.shortest_poll <= poll_after <= @settings.max_absence / 2
 }
+
+// The visitor has a seat at this stage, and it's kept until at least this time.
+spec fn Room.holds_seat(self, visitor: Visitor, seat: Seat, time: Moment) -> Bool {
+  @seats.get(visitor) == some(seat) and @is_kept_until(visitor, time)
+}
+
+// The call that gave the visitor this status left them exactly the time that they're due.
+spec fn Room.gave_due_time(self, status: Status, visitor: Visitor, was: Room) -> Bool {
+  promised = was.deadlines.until.get(visitor) else @now
+  match status {
+    :early(_, _) | :waiting(_, _, _) =>
+      @deadlines.until.get(visitor) == @now + @settings.max_absence
+    :invited(until) if was.holds_seat(visitor, :invited, @now) => until == promised
+    :invited(until) => until == @now + @settings.invitation_time
+    :inside(until) => until == max(promised, @now + @settings.session_idle)
+    :unknown => not @knows(visitor)
+  }
+}
+
+// If the visitor is here, they were here in `was`, with the same deadline.
+spec fn Room.gave_no_time_to(self, visitor: Visitor, was: Room) -> Bool {
+  not @knows(visitor) or @deadlines.until.get(visitor) == was.deadlines.until.get(visitor)
+}
+
+// The furthest off that the visitor's deadline may be. A session keeps its invitation's time.
+spec fn Room.longest_hold(self, visitor: Visitor) -> Duration {
+  match @seats.get(visitor) {
+    none | some(:reserved) => @settings.max_absence
+    some(:invited) => @settings.invitation_time
+    some(:inside) => max(@settings.session_idle, @settings.invitation_time)
+  }
+}
