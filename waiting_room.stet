@@ -69,9 +69,19 @@ pub type Room {
     every visitor: Visitor { @was_fair_to(visitor, old self) }
   }
   claim every pub method { @wastes_no_seat() and @has_nobody_overdue() }
-  // Only a visitor's own call moves their deadline. These three claim that of everyone else.
+  // Only a visitor's own call gives them a place, a session or more time, or starts their
+  // invitation's clock. These three claim the same for everyone but the visitor who calls.
   claim every pub method except [arrive, poll, enter] {
-    every visitor: Visitor { @gave_no_time_to(visitor, old self) }
+    every visitor: Visitor { @left_alone(visitor, old self) }
+  }
+  // Only `arrive` gives a place, and only `enter` begins a session.
+  claim every pub method except [arrive] {
+    every visitor: Visitor {
+      not @knows(visitor) or (old self).is_kept_until(visitor, @now)
+    }
+  }
+  claim every pub method except [enter] {
+    every visitor: Visitor { not @began_session_of(visitor, old self) }
   }
 
 // Makes an empty room. The secret decides the shuffle, so it should be sixteen fresh random bytes.
@@ -88,7 +98,7 @@ export fn Room.arrive(edit self, visitor: Visitor, now: Moment) -> Status {
   claim @now == max(old @now, now)
   claim @backs_up(result, visitor) and result is not :unknown
   claim @gave_due_time(result, visitor, old self)
-  claim every other: Visitor { other == visitor or @gave_no_time_to(other, old self) }
+  claim every other: Visitor { other == visitor or @left_alone(other, old self) }
 
   @catch_up(now)
   if not @knows(visitor) {
@@ -105,7 +115,7 @@ export fn Room.poll(edit self, visitor: Visitor, now: Moment) -> Status {
   claim @now == max(old @now, now)
   claim @backs_up(result, visitor)
   claim @gave_due_time(result, visitor, old self)
-  claim every other: Visitor { other == visitor or @gave_no_time_to(other, old self) }
+  claim every other: Visitor { other == visitor or @left_alone(other, old self) }
 
   @catch_up(now)
   @check_in(visitor)
@@ -117,7 +127,7 @@ export fn Room.enter(edit self, visitor: Visitor, now: Moment) -> Status {
   claim @now == max(old @now, now)
   claim @backs_up(result, visitor) and result is not :invited(_)
   claim @gave_due_time(result, visitor, old self)
-  claim every other: Visitor { other == visitor or @gave_no_time_to(other, old self) }
+  claim every other: Visitor { other == visitor or @left_alone(other, old self) }
 
   @catch_up(now)
   if @seats.has(visitor) { @seats[visitor] = :inside }
@@ -157,9 +167,7 @@ fn Room.catch_up(edit self, now: Moment) {
   claim @now == max(old @now, now)
   claim every visitor: Visitor { @was_fair_to(visitor, old self) }
   claim every visitor: Visitor { @knows(visitor) == (old self).is_kept_until(visitor, @now) }
-  claim every visitor: Visitor {
-    @gave_no_time_to(visitor, old self) and @only_reserved_for(visitor, old self)
-  }
+  claim every visitor: Visitor { @left_alone(visitor, old self) }
 
   claim @wastes_no_seat() and @has_nobody_overdue()
 

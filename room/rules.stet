@@ -87,9 +87,17 @@ spec fn Room.gave_due_time(self, status: Status, visitor: Visitor, was: Room) ->
   }
 }
 
-// If the visitor is here, they were here in `was`, with the same deadline.
-spec fn Room.gave_no_time_to(self, visitor: Visitor, was: Room) -> Bool {
-  not @knows(visitor) or @deadlines.until.get(visitor) == was.deadlines.until.get(visitor)
+// If the visitor is here, they have what they had in `was`, except that their turn may have come.
+spec fn Room.left_alone(self, visitor: Visitor, was: Room) -> Bool {
+  if not @knows(visitor) { return true }
+  turn_came = was.line.has(visitor) and @seats.get(visitor) == some(:reserved)
+  @deadlines.until.get(visitor) == was.deadlines.until.get(visitor)
+    and (turn_came or @seats.get(visitor) == was.seats.get(visitor))
+}
+
+// The visitor is inside, and not by a session that has lasted since `was`.
+spec fn Room.began_session_of(self, visitor: Visitor, was: Room) -> Bool {
+  @seats.get(visitor) == some(:inside) and not was.holds_seat(visitor, :inside, @now)
 }
 
 // The furthest off that the visitor's deadline may be. A session keeps its invitation's time.

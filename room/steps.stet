@@ -40,10 +40,3 @@ spec fn Room.only_renewed(self, visitor: Visitor, was: Room) -> Bool {
     })
     and (if was.knows(visitor) { @kept_promises_to(visitor, was) } else { not @knows(visitor) })
 }
-
-// If the visitor is here, their seat is as it was, or else their turn has come.
-spec fn Room.only_reserved_for(self, visitor: Visitor, was: Room) -> Bool {
-  not @knows(visitor)
-    or @seats.get(visitor) == was.seats.get(visitor)
-    or (was.line.has(visitor) and @seats.get(visitor) == some(:reserved))
-}
