@@ -56,7 +56,7 @@ pub type Room {
   // The portal is never overfull, and nobody gets in before opening.
   claim @seats.size <= @settings.capacity
   claim @is_open() or @seats.is_empty()
-  claim every method { @settings == old @settings }
+  claim every method { @settings == old @settings and @secret == old @secret }
   // Everyone who is here has a deadline, and either a place in line or a seat.
   claim every visitor: Visitor {
     Int(@line.has(visitor)) + Int(@seats.has(visitor)) == Int(@deadlines.until.has(visitor))
@@ -86,7 +86,7 @@ pub type Room {
 
 // Makes an empty room. The secret decides the shuffle, so it should be sixteen fresh random bytes.
 export fn Room.new(settings: Settings, secret: Secret, now: Moment) -> Room {
-  claim result.settings == settings and result.now == now
+  claim result.settings == settings and result.secret == secret and result.now == now
   claim result.line.size() == 0 and result.seats.is_empty()
 
   Room { settings, secret, now, pace: Pace(settings, now) }
@@ -184,7 +184,8 @@ fn Room.drop_overdue(edit self) {
   claim @now == old @now and @has_nobody_overdue() and @only_dropped_overdue(old self)
 
   while @deadlines.first_overdue(@now) is some((visitor, deadline)) {
-    invariant @now == old @now and @settings == old @settings and @only_dropped_overdue(old self)
+    invariant @now == old @now and @settings == old @settings and @secret == old @secret
+    invariant @only_dropped_overdue(old self)
 
     @pace.pass_time(deadline, @line.size(), @seats.size)
     proof ranks_differ(@line)
@@ -196,6 +197,11 @@ fn Room.drop_overdue(edit self) {
 
 fn Room.shuffle_line(edit self) {
   claim identical(self, Room { ..old self, line: @line })
+  claim every a: Visitor {
+    every b: Visitor {
+      not 0 <= @line.rank(a) < @line.rank(b) or lottery.beats(a, b, @secret)
+    }
+  }
 
   var early = @line.visitors()
   lottery.shuffle(edit early, @secret)

@@ -158,6 +158,36 @@ test "early visitors are shuffled by the secret, whenever they came and however 
   expect positions != positions_at_opening(ids, [8; 16])
 }
 
+test "the first to come, the last, a reloader and one who rejoins all have the same chance" {
+  var times_at = Map<(Visitor, Size?), Int>()
+  for round in 0..2000 {
+    var key: Secret = [0; 16]
+    key[8..].copy_from(u64(round).le_bytes())
+    var room = Room(Settings { capacity: 1, opens_at: at(0s) }, key, at(-2m))
+    for visitor in [ann, bob, cat] { _ = room.arrive(visitor, at(-2m)) }
+    for time in [-90s, -60s, -30s] {
+      _ = room.arrive(bob, at(time))
+      room.depart(cat, at(time))
+      _ = room.arrive(cat, at(time))
+    }
+
+    _ = room.arrive(dan, at(-1us))
+    for visitor in [ann, bob, cat, dan] {
+      times_at.increment((visitor, room.poll(visitor, at(0s)).position()))
+    }
+  }
+
+  // The standard deviation is 19.
+  expect times_at.size == 16 and times_at.all((_, times) => 430 <= times <= 570)
+}
+
+test "no reply before opening hints at the draw" (key: Secret, ids: [i128]) {
+  var room = empty_room(1), other = Room(Settings { capacity: 1, opens_at: at(0s) }, key, at(-1h))
+  for id in ids + ids {
+    expect room.arrive(Visitor(id), at(-1us)) == other.arrive(Visitor(id), at(-1us))
+  }
+}
+
 test "someone who comes at the moment of opening is behind everyone who came early" {
   var room = empty_room(1)
   for id in 10..30 { _ = room.arrive(Visitor(id), at(-1us)) }

@@ -26,15 +26,25 @@ spec fn Room.kept_promises_to(self, visitor: Visitor, was: Room) -> Bool {
     and (was.seats.get(visitor) != some(:inside) or @seats.get(visitor) == some(:inside))
 }
 
-// The count ahead hasn't risen, and nobody has passed. Only the shuffle at opening is let off, and
-// even that puts nobody ahead who wasn't already here.
+// The count ahead hasn't risen, except by the shuffle at opening, and nobody has passed.
 spec fn Room.kept_place_of(self, visitor: Visitor, was: Room) -> Bool {
-  is_opening = @is_open() and not was.is_open()
-  (is_opening or @line.rank(visitor) <= was.line.rank(visitor)) and every other: Visitor {
-    not @is_ahead(other, visitor)
-      or (was.is_kept_until(other, @now) and (is_opening or was.is_ahead(other, visitor)))
+  (@opened_since(was) or @line.rank(visitor) <= was.line.rank(visitor)) and every other: Visitor {
+    not @is_ahead(other, visitor) or @may_be_ahead(other, visitor, was)
   }
 }
+
+// The first visitor has been here since `was`, and was ahead then. If the doors have just opened,
+// they have to have won in the lottery instead, whenever they came and however they reloaded.
+spec fn Room.may_be_ahead(self, first: Visitor, second: Visitor, was: Room) -> Bool {
+  if not was.is_kept_until(first, @now) { return false }
+  if @opened_since(was) {
+    lottery.beats(first, second, @secret)
+  } else {
+    was.is_ahead(first, second)
+  }
+}
+
+spec fn Room.opened_since(self, was: Room) -> Bool { was.now < @settings.opens_at <= @now }
 
 // Nobody waits while a seat is free.
 spec fn Room.wastes_no_seat(self) -> Bool {

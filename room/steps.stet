@@ -20,6 +20,7 @@ spec fn Room.only_seated_the_front(self, was: Room) -> Bool {
   count >= 0
     and @now == was.now
     and @settings == was.settings
+    and @secret == was.secret
     and identical(@deadlines, was.deadlines)
     and every visitor: Visitor {
       rank = was.line.rank(visitor)

@@ -1,8 +1,8 @@
 // Compares a Room with a slow model, through the calls that a server can make.
 
 import random
+import siphash
 import waiting_room { Counts, Room, Secret, Settings, Status, Visitor }
-import ../room/lottery
 
 type Call = arrive | poll | enter | depart
 
@@ -22,21 +22,27 @@ fn standing(status: Status) -> Standing {
 type Person { visitor: Visitor, until: Moment, was_told: Bool = false, has_entered: Bool = false }
 
 // Everyone is in one list. Once the doors are open, the first `capacity` of them have the seats.
-type Model { settings: Settings, now: Moment, people: List<Person> = [] }
-
-const secret: Secret = [7; 16]
+type Model { settings: Settings, secret: Secret, now: Moment, people: List<Person> = [] }
 
 fn Model.move_to(edit self, time: Moment) {
   if time < @now { return }
   @people.retain(person => person.until >= time)
-  if @now < @settings.opens_at <= time {
-    // The shuffle is the one part that's shared with the library. It has tests of its own.
-    var order = @people.map(person => person.visitor)
-    lottery.shuffle(edit order, secret)
-    @people.sort_by_int(person => order.find(person.visitor) else panic("lost in the shuffle"))
-  }
-
+  if @now < @settings.opens_at <= time { @hold_lottery() }
   @now = time
+}
+
+// Calls out the lowest ticket that's left, until everyone has been called.
+fn Model.hold_lottery(edit self) {
+  var crowd = replace(edit @people, [])
+  while crowd.find_min_by(person => @ticket(person.visitor)) is some(index) {
+    @people.push(crowd.remove(index))
+  }
+}
+
+// SipHash-1-3 of the id's sixteen bytes, lowest first.
+fn Model.ticket(self, visitor: Visitor) -> u64 {
+  bytes = List.filled_by(16, index => u8.wrap(i128(visitor) >> (8 * index)))
+  siphash.siphash13(@secret, bytes.le64(0) else panic("there are 16 bytes"), bytes[8..])
 }
 
 fn Model.answer(edit self, call: Call, visitor: Visitor) -> Standing {
@@ -92,10 +98,15 @@ type Id = Int where 0 <= it < 6
 type HalfMinutes = Int where -1 <= it <= 5
 type Step = call(Call, Id) | pass(HalfMinutes)
 
-test "a small room agrees with the model" (capacity: Capacity, opens: HalfMinutes, steps: [Step]) {
+test "a small room agrees with the model" (
+  capacity: Capacity,
+  opens: HalfMinutes,
+  secret: Secret,
+  steps: [Step],
+) {
   var now = Moment.epoch()
   settings = Settings { capacity, opens_at: now + 30s * opens, session_idle: each(1m, 4m) }
-  var room = Room(settings, secret, now), model = Model { settings, now }
+  var room = Room(settings, secret, now), model = Model { settings, secret, now }
   for step in steps {
     match step {
       :call(call, id) => compare(edit room, edit model, call, Visitor(id), now)
@@ -107,20 +118,25 @@ test "a small room agrees with the model" (capacity: Capacity, opens: HalfMinute
 test "a long, crowded run agrees with the model" {
   var rng = random.new(each(1..=3)), now = Moment.epoch()
   settings = Settings { capacity: 20, opens_at: now + 3m, session_idle: 4m }
-  var room = Room(settings, secret, now), model = Model { settings, now }
+  secret: Secret = [7; 16]
+  var room = Room(settings, secret, now), model = Model { settings, secret, now }
   calls: [Call; 8] = [:arrive, :arrive, :arrive, :poll, :poll, :enter, :enter, :depart]
   for _ in 0..10_000 {
     // An occasional lull makes most of the line run out of time at once.
     now += if rng.below(2000) == 0 { 110s } else { 100ms * rng.below(4) }
-    compare(edit room, edit model, calls[rng.below(8)], Visitor(rng.below(200)), now)
+
+    // Like a server's ids, these use all 128 bits.
+    visitor = Visitor(i128(rng.below(200)) *% 0x5851_f42d_4c95_7f2d_1405_7b7e_f767_814f)
+    compare(edit room, edit model, calls[rng.below(8)], visitor, now)
   }
 }
 
 test "any settings and times, however extreme, agree with the model" (
   settings: Settings,
+  secret: Secret,
   start: Moment,
   steps: [(Call, Id, Moment)],
 ) {
-  var room = Room(settings, secret, start), model = Model { settings, now: start }
+  var room = Room(settings, secret, start), model = Model { settings, secret, now: start }
   for (call, id, now) in steps { compare(edit room, edit model, call, Visitor(id), now) }
 }
