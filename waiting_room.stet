@@ -231,10 +231,11 @@ fn Room.forget(edit self, visitor: Visitor) {
     other == visitor or @seats.get(other) == (old @seats).get(other)
   }
 
-  if @line.has(visitor) { @pace.note_given_up() }
+  // In line, a deadline keeps step with the visitor's calls, so it shows how long they polled for.
+  stayed = @deadlines.remove(visitor)
+  if @line.has(visitor) and stayed is some(time) { @pace.note_given_up(time) }
   @line.leave(visitor)
   if @seats.swap_remove(visitor) is not none { @pace.note_seat_freed() }
-  @deadlines.remove(visitor)
 }
 
 // Renews a visitor's deadline, and returns their status.

@@ -5,7 +5,8 @@ import ./visitor { Visitor }
 
 pub type Deadlines {
   pub readonly until: Map<Visitor, Moment> = Map(),
-  by_time: sorted.SortedMap<(Moment, Visitor), ()> = sorted.SortedMap.new(),
+  // Each value is how much later that deadline is than the first one that its visitor had.
+  by_time: sorted.SortedMap<(Moment, Visitor), Duration> = sorted.SortedMap.new(),
 }
   claim @by_time.is_valid()
   claim every visitor, time in @until { @by_time.has((time, visitor)) }
@@ -19,15 +20,22 @@ pub fn Deadlines.extend(edit self, visitor: Visitor, time: Moment) {
   claim @matches_apart_from(visitor, old self)
 
   if @until.get(visitor) is some(promised) and promised >= time { return }
-  if @until.put(visitor, time) is some(earlier) { _ = @by_time.remove((earlier, visitor)) }
-  _ = @by_time.put((time, visitor), ())
+  var extended_by = 0s
+  if @until.put(visitor, time) is some(earlier)
+      and @by_time.remove((earlier, visitor)) is some(so_far) {
+    extended_by = so_far + (time - earlier)
+  }
+
+  _ = @by_time.put((time, visitor), extended_by)
 }
 
-pub fn Deadlines.remove(edit self, visitor: Visitor) {
+// Returns how far the deadline had been extended in all, or none if the visitor had no deadline.
+pub fn Deadlines.remove(edit self, visitor: Visitor) -> Duration? {
   claim not @until.has(visitor)
   claim @matches_apart_from(visitor, old self)
 
-  if @until.swap_remove(visitor) is some(time) { _ = @by_time.remove((time, visitor)) }
+  time = try @until.swap_remove(visitor)
+  @by_time.remove((time, visitor))
 }
 
 // Returns the visitor with the earliest deadline, and that deadline, if it's before `now`.

@@ -9,6 +9,10 @@ const memory_seconds = 1800.0
 // can't make the line look as if it's melting away.
 const assumed_waiting_seconds = 3600.0
 
+// Many visitors take a look and leave at once, which says nothing of the patience of those who
+// stay. So someone who polled for less time than this isn't counted as giving up.
+const quick_look = 1m
+
 pub type Pace {
   capacity: F64,
   counted_until: Moment,
@@ -43,7 +47,10 @@ pub fn Pace.pass_time(edit self, now: Moment, in_line: Size, seated: Size) {
 
 pub fn Pace.note_seat_freed(edit self) { @hold_seconds *= 1.0 - 1.0 / @seats_averaged() }
 
-pub fn Pace.note_given_up(edit self) { @given_up += 1.0 }
+// Records that someone left the line, whose last poll was this long after they arrived.
+pub fn Pace.note_given_up(edit self, stayed: Duration) {
+  if stayed >= quick_look { @given_up += 1.0 }
+}
 
 // Estimates the time until the visitor at this position is invited, in whole seconds.
 pub fn Pace.wait_at(self, position: Size) -> Duration {
