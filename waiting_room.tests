@@ -211,6 +211,34 @@ test "a night with no calls doesn't count as one long session" {
   expect room.arrive(bob, at(12h)).estimated_wait() is some(wait) and 9m <= wait <= 11m
 }
 
+fn Status.poll_after(self) -> Duration? {
+  if self is :early(_, delay) | :waiting(_, _, delay) { delay } else { none }
+}
+
+// A seat is expected to come free every 6 s.
+test "a visitor is told to poll sooner as they near the front" {
+  var room = empty_room(100), delays = List<Duration>()
+  last = Visitor(each(1024, 1279))  // These have the least and the most taken off their delays.
+  for id in 0..130 { _ = room.arrive(Visitor(id), at(0s)) }
+  for id in 100..130 {
+    room.depart(Visitor(id), at(0s))
+    delays.push(room.arrive(last, at(0s)).poll_after() else panic("they're still in line"))
+  }
+
+  expect delays.reversed().is_sorted()
+  expect 22.5s <= delays[0] <= 30s    // At position 30.
+  expect 11.25s <= delays[20] <= 15s  // At position 10.
+  expect delays[29] == 2s
+}
+
+test "a crowd that comes together is told to poll at different times" {
+  var room = empty_room(1)
+  now = at(each(-1s, 1s))
+  _ = room.arrive(ann, now)
+  delays = List.filled_by(100, id => room.arrive(Visitor(id + 10), now).poll_after())
+  expect Set.of(delays).size == 100
+}
+
 test "someone who polls when they're told keeps their place, even if every other poll is lost" {
   var room = empty_room(1), time = -1h
   _ = room.arrive(bob, at(time))

@@ -54,6 +54,8 @@ pub fn Pace.note_given_up(edit self, stayed: Duration) {
 
 // Estimates the time until the visitor at this position is invited, in whole seconds.
 pub fn Pace.wait_at(self, position: Size) -> Duration {
+  claim result >= 1s
+
   if_all_stay = F64(position) * @hold_seconds / @capacity
 
   // With n ahead, the line moves at capacity / hold_seconds + n * give_up_rate. Adding up the time

@@ -61,9 +61,13 @@ spec fn Room.backs_up(self, status: Status, visitor: Visitor) -> Bool {
   match status {
     :early(opens_in, poll_after) => not @is_open()
       and opens_in == @settings.opens_at - @now
+      and polling.is_about(poll_after, @settings.longest_poll, @settings)
       and @allows_absence(visitor, poll_after)
-    :waiting(position, _, poll_after) =>
-      @is_open() and position == @line.rank(visitor) + 1 and @allows_absence(visitor, poll_after)
+    :waiting(position, wait, poll_after) => @is_open()
+      and position == @line.rank(visitor) + 1
+      and wait >= 1s
+      and polling.is_about(poll_after, min(wait / 4, @settings.longest_poll), @settings)
+      and @allows_absence(visitor, poll_after)
     :invited(until) =>
       @seats.get(visitor) == some(:invited) and @deadlines.until.get(visitor) == until
     :inside(until) =>
