@@ -103,7 +103,7 @@ export fn Room.arrive(edit self, visitor: Visitor, now: Moment) -> Status {
   @catch_up(now)
   if not @knows(visitor) {
     @line.join(visitor)
-    @deadlines.extend(visitor, @now + @settings.max_absence)
+    @deadlines.extend(visitor, @now, @settings.max_absence)
     @fill_seats()
   }
 
@@ -142,7 +142,7 @@ export fn Room.depart(edit self, visitor: Visitor, now: Moment) {
   claim every other: Visitor { other == visitor or @was_fair_to(other, old self) }
 
   @catch_up(now)
-  @forget(visitor)
+  @forget(visitor, last_seen: @now)
   @fill_seats()
 }
 
@@ -189,7 +189,7 @@ fn Room.drop_overdue(edit self) {
 
     @pace.pass_time(deadline, @line.size(), @seats.size)
     proof ranks_differ(@line)
-    @forget(visitor)
+    @forget(visitor, last_seen: deadline - @settings.max_absence)
   }
 
   @pace.pass_time(@now, @line.size(), @seats.size)
@@ -223,7 +223,8 @@ fn Room.fill_seats(edit self) {
   }
 }
 
-fn Room.forget(edit self, visitor: Visitor) {
+// `last_seen` only matters for a visitor who is in line.
+fn Room.forget(edit self, visitor: Visitor, last_seen: Moment) {
   claim @now == old @now and not @knows(visitor)
   claim @line.is_without(visitor, old @line)
     and @deadlines.matches_apart_from(visitor, old @deadlines)
@@ -231,9 +232,10 @@ fn Room.forget(edit self, visitor: Visitor) {
     other == visitor or @seats.get(other) == (old @seats).get(other)
   }
 
-  // In line, a deadline keeps step with the visitor's calls, so it shows how long they polled for.
-  stayed = @deadlines.remove(visitor)
-  if @line.has(visitor) and stayed is some(time) { @pace.note_given_up(time) }
+  if @deadlines.remove(visitor) is some(arrived_at) and @line.has(visitor) {
+    @pace.note_given_up(stayed: last_seen - arrived_at)
+  }
+
   @line.leave(visitor)
   if @seats.swap_remove(visitor) is not none { @pace.note_seat_freed() }
 }
@@ -247,13 +249,13 @@ fn Room.check_in(edit self, visitor: Visitor) -> Status {
     none => @check_in_line(visitor)
     some(:reserved) => {
       @seats[visitor] = :invited
-      @deadlines.extend(visitor, @now + @settings.invitation_time)
+      @deadlines.extend(visitor, @now, @settings.invitation_time)
       :invited(@deadlines.until[visitor])
     }
     // This isn't renewed, or a forgotten tab that keeps polling would hold its seat forever.
     some(:invited) => :invited(@deadlines.until[visitor])
     some(:inside) => {
-      @deadlines.extend(visitor, @now + @settings.session_idle)
+      @deadlines.extend(visitor, @now, @settings.session_idle)
       :inside(@deadlines.until[visitor])
     }
   }
@@ -261,7 +263,7 @@ fn Room.check_in(edit self, visitor: Visitor) -> Status {
 
 fn Room.check_in_line(edit self, visitor: Visitor) -> Status {
   ahead = @line.ahead_of(visitor) else return :unknown
-  @deadlines.extend(visitor, @now + @settings.max_absence)
+  @deadlines.extend(visitor, @now, @settings.max_absence)
   if not @is_open() {
     return :early(@settings.opens_at - @now, polling.delay_before_opening(@settings, visitor))
   }

@@ -205,6 +205,21 @@ test "the first estimates are a typical session for each roomful ahead" {
   expect room.arrive(dan, at(0s)).estimated_wait() == 10m
 }
 
+// Returns Cat's estimate at 1m, if Bob was ahead of her and left at this time.
+fn estimate_after_leaving(time: Duration, max_absence: Duration) -> Duration? {
+  settings = Settings { capacity: 1, opens_at: at(0s), max_absence, invitation_time: max_absence }
+  var room = Room(settings, secret, at(0s))
+  for visitor in [ann, bob, cat] { _ = room.arrive(visitor, at(0s)) }
+  room.depart(bob, at(time))
+  room.poll(cat, at(1m)).estimated_wait()
+}
+
+test "leaving counts as giving up after a minute, even if places are kept forever" {
+  max_absence = each(2m, Duration.from_seconds(Int.max_value()))
+  expect estimate_after_leaving(1m - 1us, max_absence) == 603s
+  expect estimate_after_leaving(1m, max_absence) == 559s
+}
+
 test "a night with no calls doesn't count as one long session" {
   var room = busy_room()
   _ = room.arrive(ann, at(12h))

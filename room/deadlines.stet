@@ -5,8 +5,8 @@ import ./visitor { Visitor }
 
 pub type Deadlines {
   pub readonly until: Map<Visitor, Moment> = Map(),
-  // Each value is how much later that deadline is than the first one that its visitor had.
-  by_time: sorted.SortedMap<(Moment, Visitor), Duration> = sorted.SortedMap.new(),
+  // Each value is when that visitor arrived, which costs less here than in a map of its own.
+  by_time: sorted.SortedMap<(Moment, Visitor), Moment> = sorted.SortedMap.new(),
 }
   claim @by_time.is_valid()
   claim every visitor, time in @until { @by_time.has((time, visitor)) }
@@ -14,23 +14,23 @@ pub type Deadlines {
 
 pub fn Deadlines.new() -> Deadlines { Deadlines {} }
 
-// Keeps a visitor until at least this time. A deadline is a promise, so it never moves earlier.
-pub fn Deadlines.extend(edit self, visitor: Visitor, time: Moment) {
-  claim @until.get(visitor) == max(time, (old @until).get(visitor) else time)
+// Keeps a visitor for at least this long. A deadline is a promise, so it never moves earlier.
+pub fn Deadlines.extend(edit self, visitor: Visitor, now: Moment, length: Duration) {
+  claim @until.get(visitor) == max(now + length, (old @until).get(visitor) else (now + length))
   claim @matches_apart_from(visitor, old self)
 
+  time = now + length
   if @until.get(visitor) is some(promised) and promised >= time { return }
-  var extended_by = 0s
-  if @until.put(visitor, time) is some(earlier)
-      and @by_time.remove((earlier, visitor)) is some(so_far) {
-    extended_by = so_far + (time - earlier)
+  arrived_at = match @until.put(visitor, time) {
+    some(earlier) => @by_time.remove((earlier, visitor))
+    none => none
   }
 
-  _ = @by_time.put((time, visitor), extended_by)
+  _ = @by_time.put((time, visitor), arrived_at else now)
 }
 
-// Returns how far the deadline had been extended in all, or none if the visitor had no deadline.
-pub fn Deadlines.remove(edit self, visitor: Visitor) -> Duration? {
+// Returns when the visitor was first given a deadline, or none if they have none.
+pub fn Deadlines.remove(edit self, visitor: Visitor) -> Moment? {
   claim not @until.has(visitor)
   claim @matches_apart_from(visitor, old self)
 

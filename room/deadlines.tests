@@ -2,28 +2,28 @@ fn at(seconds: u16) -> Moment { Moment.from_seconds(seconds) }
 
 test "visitors fall due earliest first, and only once their time has passed" {
   var deadlines = Deadlines()
-  deadlines.extend(Visitor(1), at(20))
-  deadlines.extend(Visitor(2), at(10))
-  deadlines.extend(Visitor(3), at(10))
+  deadlines.extend(Visitor(1), at(0), 20s)
+  deadlines.extend(Visitor(2), at(0), 10s)
+  deadlines.extend(Visitor(3), at(0), 10s)
   expect deadlines.first_overdue(at(10)) is none
   expect deadlines.first_overdue(at(30)) == (Visitor(2), at(10))
 
-  expect deadlines.remove(Visitor(2)) == 0s
+  expect deadlines.remove(Visitor(2)) == at(0)
   expect deadlines.first_overdue(at(30)) == (Visitor(3), at(10))
 }
 
 test "a deadline moves later, but never earlier" {
   var deadlines = Deadlines()
-  for seconds in [u16(10), 20, 15] { deadlines.extend(Visitor(1), at(seconds)) }
+  for seconds in [u16(10), 20, 15] { deadlines.extend(Visitor(1), at(0), 1s * seconds) }
   expect deadlines.first_overdue(at(30)) == (Visitor(1), at(20))
 }
 
-test "removing a deadline says how far it was extended, and forgets that" {
+test "removing a deadline says when its visitor came, and forgets that" {
   var deadlines = Deadlines()
-  for seconds in [u16(10), 20, 15, 25] { deadlines.extend(Visitor(1), at(seconds)) }
-  expect deadlines.remove(Visitor(1)) == 15s
+  for seconds in [u16(10), 20, 20, 25] { deadlines.extend(Visitor(1), at(seconds), 1m) }
+  expect deadlines.remove(Visitor(1)) == at(10)
   expect deadlines.remove(Visitor(1)) is none
 
-  deadlines.extend(Visitor(1), at(30))
-  expect deadlines.remove(Visitor(1)) == 0s
+  deadlines.extend(Visitor(1), at(30), 1m)
+  expect deadlines.remove(Visitor(1)) == at(30)
 }

@@ -10,7 +10,7 @@ const memory_seconds = 1800.0
 const assumed_waiting_seconds = 3600.0
 
 // Many visitors take a look and leave at once, which says nothing of the patience of those who
-// stay. So someone who polled for less time than this isn't counted as giving up.
+// stay. So someone who was here for less time than this isn't counted as giving up.
 const quick_look = 1m
 
 pub type Pace {
@@ -47,7 +47,7 @@ pub fn Pace.pass_time(edit self, now: Moment, in_line: Size, seated: Size) {
 
 pub fn Pace.note_seat_freed(edit self) { @hold_seconds *= 1.0 - 1.0 / @seats_averaged() }
 
-// Records that someone left the line, whose last poll was this long after they arrived.
+// Records that someone left the line, whose last call was this long after they arrived.
 pub fn Pace.note_given_up(edit self, stayed: Duration) {
   if stayed >= quick_look { @given_up += 1.0 }
 }

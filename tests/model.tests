@@ -3,10 +3,11 @@
 import random
 import siphash
 import waiting_room { Counts, Room, Secret, Settings, Status, Visitor }
+import ./model_advice { Observer, poll_after }
 
 type Call = arrive | poll | enter | depart
 
-// What a status says, without the estimate and the time to poll.
+// What a status says, apart from the estimate and the time to poll.
 type Standing = early | waiting(Int) | invited(Moment) | inside(Moment) | unknown
 
 fn standing(status: Status) -> Standing {
@@ -19,14 +20,49 @@ fn standing(status: Status) -> Standing {
   }
 }
 
-type Person { visitor: Visitor, until: Moment, was_told: Bool = false, has_entered: Bool = false }
+type Person {
+  visitor: Visitor,
+  arrived_at: Moment,
+  seen_at: Moment,
+  until: Moment,
+  was_told: Bool = false,
+  has_entered: Bool = false,
+}
 
 // Everyone is in one list. Once the doors are open, the first `capacity` of them have the seats.
-type Model { settings: Settings, secret: Secret, now: Moment, people: List<Person> = [] }
+type Model {
+  settings: Settings,
+  secret: Secret,
+  now: Moment,
+  observer: Observer,
+  people: List<Person> = [],
+}
+
+fn Model.new(settings: Settings, secret: Secret, now: Moment) -> Model {
+  Model { settings, secret, now, observer: Observer(settings, now) }
+}
+
+fn Model.seated(self) -> Int {
+  if @now < @settings.opens_at { 0 } else { min(@people.size, @settings.capacity) }
+}
+
+fn Model.remove(edit self, index: Size, had_seat: Bool) {
+  person = @people.remove(index)
+  @observer.see_leave(had_seat, person.seen_at - person.arrived_at)
+}
 
 fn Model.move_to(edit self, time: Moment) {
   if time < @now { return }
-  @people.retain(person => person.until >= time)
+
+  // A seat that comes free between calls stays empty until the next one.
+  var seated = @seated()
+  while @people.find_min_by(person => person.until) is some(index) and @people[index].until < time {
+    @observer.watch_until(@people[index].until, @people.size - seated, seated)
+    @remove(index, had_seat: index < seated)
+    if index < seated { seated -= 1 }
+  }
+
+  @observer.watch_until(time, @people.size - seated, seated)
   if @now < @settings.opens_at <= time { @hold_lottery() }
   @now = time
 }
@@ -46,12 +82,17 @@ fn Model.ticket(self, visitor: Visitor) -> u64 {
 }
 
 fn Model.answer(edit self, call: Call, visitor: Visitor) -> Standing {
-  if call is :depart { @people.retain(person => person.visitor != visitor) }
   if call is :arrive and @people.all(person => person.visitor != visitor) {
-    @people.push(Person { visitor, until: @now })
+    @people.push(Person { visitor, arrived_at: @now, seen_at: @now, until: @now })
   }
 
   index = @people.find_where(person => person.visitor == visitor) else return :unknown
+  @people[index].seen_at = @now
+  if call is :depart {
+    @remove(index, had_seat: index < @seated())
+    return :unknown
+  }
+
   edit person = @people[index]
   if @now < @settings.opens_at or index >= @settings.capacity {
     person.until = @now + @settings.max_absence
@@ -70,7 +111,7 @@ fn Model.answer(edit self, call: Call, visitor: Visitor) -> Standing {
 }
 
 fn Model.counts(self) -> Counts {
-  seated = if @now < @settings.opens_at { 0 } else { min(@people.size, @settings.capacity) }
+  seated = @seated()
   inside = @people.count(person => person.has_entered)
   Counts { waiting: @people.size - seated, invited: seated - inside, inside }
 }
@@ -88,6 +129,16 @@ fn compare(edit room: Room, edit model: Model, call: Call, visitor: Visitor, now
 
   model.move_to(now)
   expect standing(status) == model.answer(call, visitor)
+  if status is :early(opens_in, delay) {
+    expect opens_in == model.settings.opens_at - model.now
+    expect delay == poll_after(model.settings, visitor, none)
+  }
+
+  if status is :waiting(position, wait, delay) {
+    model.observer.expect_wait(position, wait)
+    expect delay == poll_after(model.settings, visitor, wait)
+  }
+
   expect room.counts(now) == model.counts()
 }
 
@@ -106,7 +157,7 @@ test "a small room agrees with the model" (
 ) {
   var now = Moment.epoch()
   settings = Settings { capacity, opens_at: now + 30s * opens, session_idle: each(1m, 4m) }
-  var room = Room(settings, secret, now), model = Model { settings, secret, now }
+  var room = Room(settings, secret, now), model = Model(settings, secret, now)
   for step in steps {
     match step {
       :call(call, id) => compare(edit room, edit model, call, Visitor(id), now)
@@ -119,7 +170,7 @@ test "a long, crowded run agrees with the model" {
   var rng = random.new(each(1..=3)), now = Moment.epoch()
   settings = Settings { capacity: 20, opens_at: now + 3m, session_idle: 4m }
   secret: Secret = [7; 16]
-  var room = Room(settings, secret, now), model = Model { settings, secret, now }
+  var room = Room(settings, secret, now), model = Model(settings, secret, now)
   calls: [Call; 8] = [:arrive, :arrive, :arrive, :poll, :poll, :enter, :enter, :depart]
   for _ in 0..10_000 {
     // An occasional lull makes most of the line run out of time at once.
@@ -137,6 +188,6 @@ test "any settings and times, however extreme, agree with the model" (
   start: Moment,
   steps: [(Call, Id, Moment)],
 ) {
-  var room = Room(settings, secret, start), model = Model { settings, secret, now: start }
+  var room = Room(settings, secret, start), model = Model(settings, secret, start)
   for (call, id, now) in steps { compare(edit room, edit model, call, Visitor(id), now) }
 }
