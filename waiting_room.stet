@@ -95,6 +95,7 @@ export fn Room.new(settings: Settings, secret: Secret, now: Moment) -> Room {
 // Gives a new visitor a place. For one who is already here, it's the same as `poll`. Whoever knows
 // a visitor's id can use their place, so make it up at random.
 export fn Room.arrive(edit self, visitor: Visitor, now: Moment) -> Status {
+  claim terminates
   claim @now == max(old @now, now)
   claim @backs_up(result, visitor) and result is not :unknown
   claim @gave_due_time(result, visitor, old self)
@@ -112,6 +113,7 @@ export fn Room.arrive(edit self, visitor: Visitor, now: Moment) -> Status {
 
 // Says where a visitor stands, and notes that they're still present.
 export fn Room.poll(edit self, visitor: Visitor, now: Moment) -> Status {
+  claim terminates
   claim @now == max(old @now, now)
   claim @backs_up(result, visitor)
   claim @gave_due_time(result, visitor, old self)
@@ -124,6 +126,7 @@ export fn Room.poll(edit self, visitor: Visitor, now: Moment) -> Status {
 // Turns an invitation into a session. For anyone else, it's the same as `poll`. Call it for every
 // request to the portal, since that keeps a session alive, and finds out if it has ended.
 export fn Room.enter(edit self, visitor: Visitor, now: Moment) -> Status {
+  claim terminates
   claim @now == max(old @now, now)
   claim @backs_up(result, visitor) and result is not :invited(_)
   claim @gave_due_time(result, visitor, old self)
@@ -137,6 +140,7 @@ export fn Room.enter(edit self, visitor: Visitor, now: Moment) -> Status {
 // Gives up a visitor's place, invitation or session, if they have one. Call it when they sign out
 // or ask to leave, and not when a page or a connection closes, as it does in a reload.
 export fn Room.depart(edit self, visitor: Visitor, now: Moment) {
+  claim terminates
   claim @now == max(old @now, now)
   claim @backs_up(:unknown, visitor)
   claim every other: Visitor { other == visitor or @was_fair_to(other, old self) }
@@ -148,8 +152,10 @@ export fn Room.depart(edit self, visitor: Visitor, now: Moment) {
 
 // Counts the visitors, for monitoring. It takes time in proportion to the seats in use.
 export fn Room.counts(edit self, now: Moment) -> Counts {
+  claim terminates
   claim @now == max(old @now, now)
   claim result.invited + result.inside == @seats.size and result.waiting == @line.size()
+  claim result.inside == @seats.values().count_of(:inside)
 
   @catch_up(now)
   Counts {
@@ -159,7 +165,12 @@ export fn Room.counts(edit self, now: Moment) -> Counts {
   }
 }
 
-fn Room.is_open(self) -> Bool { @now >= @settings.opens_at }
+fn Room.is_open(self) -> Bool {
+  // The rules call this too, so a slip here would otherwise change them along with the code.
+  claim result == (@settings.opens_at - @now <= 0s)
+
+  @now >= @settings.opens_at
+}
 
 fn Room.knows(self, visitor: Visitor) -> Bool { @deadlines.until.has(visitor) }
 
@@ -186,6 +197,7 @@ fn Room.drop_overdue(edit self) {
   while @deadlines.first_overdue(@now) is some((visitor, deadline)) {
     invariant @now == old @now and @settings == old @settings and @secret == old @secret
     invariant @only_dropped_overdue(old self)
+    decreases @deadlines.until.size
 
     @pace.pass_time(deadline, @line.size(), @seats.size)
     proof ranks_differ(@line)
@@ -216,6 +228,7 @@ fn Room.fill_seats(edit self) {
   if not @is_open() { return }
   while @seats.size < @settings.capacity {
     invariant @only_seated_the_front(old self)
+    decreases @line.size()
 
     proof ranks_differ(@line)
     first = @line.pop_first() else return
