@@ -14,6 +14,8 @@
 5. **Nobody who came after me passes me** while I still hold my place, unless we both came before opening.
 6. **Coming earlier before opening gains nothing.** Everyone who is there at opening has the same chance.
 7. **I'm never kept waiting while a seat is free,** and nobody gets in before opening.
+8. **My place, invitation or session lasts as long as the settings say,** and nobody else's call changes that.
+9. **Only my own `arrive` gives me a place, and only my own `enter` begins my session.**
 
 ## Other rules that a user would notice
 - The count of people ahead includes those who are briefly away, and leaves out those who are already invited.

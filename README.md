@@ -57,19 +57,28 @@ fn main() -> Result<(), CallError> {
 | `shortest_poll`, `longest_poll` | 2 s, 30 s | The range of `poll_after` |
 | `typical_session` | 10 min | A first guess, from which the estimates learn |
 
-With a million in line, a call took about 2 µs and the room about 230 MB. The call that opened the doors took 0.25 s, and one that dropped the whole million took 0.8 s.
+With a million in line, a call took about 2 µs and the room about 250 MB. The call that opened the doors took 0.25 s, and one that dropped the whole million took 0.8 s.
 
 ## What's proved
 These hold for any settings, calls and times. [room/rules.stet](room/rules.stet) has the exact terms.
 - Sessions and open invitations together never exceed capacity, and there are none before opening. A visitor who is told `Invited` or `Inside` holds one of those seats.
 - No call, a reload included, takes away a place, an invitation or a session before its time, except that visitor's own `depart`. Each `Early` or `Waiting` reply keeps the place for `max_absence`, which is at least twice its `poll_after`.
 - A position is the visitor's true place in line. Once the doors are open, it never rises while they keep that place.
-- Nobody passes a visitor who still has a place, whether or not that visitor is polling. The one exception is the shuffle, which only reorders those who came early.
+- Nobody passes a visitor who still has a place, whether or not that visitor is polling. So reloading can't improve a place. The one exception is the shuffle, which only reorders those who came early.
+- Which of two early visitors goes first depends only on their ids and the secret that you gave, and not on when they came or how they reloaded.
+- Only a visitor's own `arrive` gives them a place, and only their own `enter` begins their session. An `enter` with an open invitation always does.
+- A place lasts exactly `max_absence` from its visitor's last call. An invitation lasts exactly `invitation_time` from the first reply that tells of it, however they poll. A session lasts `session_idle` from their last call, or until its invitation would have lapsed if that's later. Nobody else's call changes those times.
+- `poll_after` is between `shortest_poll` and `longest_poll`. It aims at a quarter of the estimated wait, or at `longest_poll` if that's less or the doors are shut. It's at most a quarter under that aim, and only over it to reach `shortest_poll`.
 - After every call, nobody whose time has run out holds a place or a seat, and once the doors are open nobody waits while a seat is free.
-- No index or sum in the library's own code can panic. Running out of memory isn't covered.
+- No call loops forever, and no index or sum in the library's own code can panic. Running out of memory isn't covered.
 
 ## What's only tested
-- That the shuffle is even, and doesn't depend on when people came or how they reloaded.
-- How long invitations and sessions last, and that only `arrive` gives a place and only `enter` begins a session. These are compared with a slow model.
-- The estimated wait, which is a forecast. In the demo, nine in ten waits of over five minutes are within about a quarter of the first estimate.
+- That the shuffle gives everyone the same chance, and that no reply before opening hints at it. Both need a secret that's random and stays on the server.
+- That visitors who came together are told to poll at different times.
+- The estimated wait, which is a forecast. [tests/forecast.tests](tests/forecast.tests) compares first estimates with real waits of over five minutes, for 3,000 visitors and 200 seats.
+  - If `typical_session` is right, the median wait is within a tenth of its estimate, even if half of the early or the late visitors take a quick look and leave. If everyone gives up within an hour, it's up to a fifth shorter. In the demo, nine in ten waits are within about a quarter.
+  - If `typical_session` is out by a factor of three, so are the estimates at opening. Half an hour later, they have recovered from a guess that was too short, but only partly from one that was too long.
+  - It assumes that people give up at a steady rate after their first minute. If many leave together later than that, the estimates are too short for a while.
 - The Rust caller, including many threads at once. Settings are checked at run time, by `Room::new`.
+
+Every part of every reply is also compared with a [slow model](tests/model.tests), which shares none of the library's logic. It uses the same formula for the estimate, so it checks the bookkeeping and not the forecast.
