@@ -179,7 +179,6 @@ fn Room.catch_up(edit self, now: Moment) {
   claim every visitor: Visitor { @was_fair_to(visitor, old self) }
   claim every visitor: Visitor { @knows(visitor) == (old self).is_kept_until(visitor, @now) }
   claim every visitor: Visitor { @left_alone(visitor, old self) }
-
   claim @wastes_no_seat() and @has_nobody_overdue()
 
   was_open = @is_open()
