@@ -100,6 +100,14 @@ test "a turn that comes during a brief absence is held, with its full time to en
   expect room.enter(bob, at(5m)) == :inside(at(20m))
 }
 
+test "a reload that takes a turn doesn't lose it to a brief absence, even if sessions are short" {
+  var room = Room(Settings { capacity: 1, opens_at: at(0s), session_idle: 1m }, secret, at(0s))
+  for visitor in [ann, bob] { _ = room.arrive(visitor, at(0s)) }
+  room.depart(ann, at(1s))
+  _ = room.enter(bob, at(30s))  // His connection drops before this reply reaches him.
+  expect room.enter(bob, at(30s + 95s)) == :inside(at(30s + 3m))
+}
+
 test "the seat of someone who never returns goes to the next in line" {
   var room = busy_room()
   room.depart(ann, at(1m))
