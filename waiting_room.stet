@@ -99,6 +99,7 @@ export fn Room.arrive(edit self, visitor: Visitor, now: Moment) -> Status {
   claim @now == max(old @now, now)
   claim @backs_up(result, visitor) and result is not :unknown
   claim @gave_due_time(result, visitor, old self)
+  claim @survives_lost_reply(visitor, old self)
   claim every other: Visitor { other == visitor or @left_alone(other, old self) }
 
   @catch_up(now)
@@ -117,6 +118,7 @@ export fn Room.poll(edit self, visitor: Visitor, now: Moment) -> Status {
   claim @now == max(old @now, now)
   claim @backs_up(result, visitor)
   claim @gave_due_time(result, visitor, old self)
+  claim @survives_lost_reply(visitor, old self)
   claim every other: Visitor { other == visitor or @left_alone(other, old self) }
 
   @catch_up(now)
@@ -130,6 +132,7 @@ export fn Room.enter(edit self, visitor: Visitor, now: Moment) -> Status {
   claim @now == max(old @now, now)
   claim @backs_up(result, visitor) and result is not :invited(_)
   claim @gave_due_time(result, visitor, old self)
+  claim @survives_lost_reply(visitor, old self)
   claim every other: Visitor { other == visitor or @left_alone(other, old self) }
 
   @catch_up(now)

@@ -88,6 +88,19 @@ spec fn Room.holds_seat(self, visitor: Visitor, seat: Seat, time: Moment) -> Boo
   @seats.get(visitor) == some(seat) and @is_kept_until(visitor, time)
 }
 
+// The visitor has been told of their seat, and it's kept until at least this time.
+spec fn Room.has_told(self, visitor: Visitor, time: Moment) -> Bool {
+  @holds_seat(visitor, :invited, time) or @holds_seat(visitor, :inside, time)
+}
+
+// A visitor who may think that they're still in line can be away for a full absence from now,
+// whichever call they made and whatever its reply was.
+spec fn Room.survives_lost_reply(self, visitor: Visitor, was: Room) -> Bool {
+  not @knows(visitor)
+    or was.has_told(visitor, @now)
+    or @is_kept_until(visitor, @now + @settings.max_absence)
+}
+
 // The call that gave the visitor this status left them exactly the time that they're due.
 spec fn Room.gave_due_time(self, status: Status, visitor: Visitor, was: Room) -> Bool {
   promised = was.deadlines.until.get(visitor) else @now
