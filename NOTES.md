@@ -21,7 +21,7 @@
 - The count of people ahead includes those who are briefly away, and leaves out those who are already invited.
 - If my turn comes while I'm away, the seat waits for as long as my place would have.
 - Polling or reloading doesn't prolong an invitation. For a visitor who is inside, a poll counts as activity.
-- A deadline is never brought forward, so a session lasts at least until its invitation would have lapsed.
+- A deadline is never brought forward, so a session lasts at least until its invitation would have lapsed. That includes an invitation that's first found by `enter`.
 - A call at the exact moment of a deadline is in time. An arrival at the exact moment of opening is late.
 - Early visitors have to keep polling too, or they miss the shuffle.
 - Someone who departs, runs out of time or lets an invitation lapse starts again at the back.

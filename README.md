@@ -62,7 +62,7 @@ With a million in line, a call took about 2 µs and the room about 250 MB. The c
 ## What's proved
 These hold for any settings, calls and times. [room/rules.stet](room/rules.stet) has the exact terms.
 - Sessions and open invitations together never exceed capacity, and there are none before opening. A visitor who is told `Invited` or `Inside` holds one of those seats.
-- No call, a reload included, takes away a place, an invitation or a session before its time, except that visitor's own `depart`. Each `Early` or `Waiting` reply keeps the place for `max_absence`, which is at least twice its `poll_after`.
+- No call, a reload included, takes away a place, an invitation or a session before its time, except that visitor's own `depart`. Each `Early` or `Waiting` reply keeps the place for `max_absence`, which is at least twice its `poll_after`. The first reply that tells of a seat keeps it for at least as long, in case that reply is lost.
 - A position is the visitor's true place in line. Once the doors are open, it never rises while they keep that place.
 - Nobody passes a visitor who still has a place, whether or not that visitor is polling. So reloading can't improve a place. The one exception is the shuffle, which only reorders those who came early.
 - Which of two early visitors goes first depends only on their ids and the secret that you gave, and not on when they came or how they reloaded.

@@ -136,7 +136,11 @@ export fn Room.enter(edit self, visitor: Visitor, now: Moment) -> Status {
   claim every other: Visitor { other == visitor or @left_alone(other, old self) }
 
   @catch_up(now)
-  if @seats.has(visitor) { @seats[visitor] = :inside }
+
+  // This starts an invitation that they haven't heard of yet, so they get its time as in a poll.
+  status = @check_in(visitor)
+  if status is not :invited(_) { return status }
+  @seats[visitor] = :inside
   @check_in(visitor)
 }
 

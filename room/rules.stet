@@ -103,12 +103,15 @@ spec fn Room.survives_lost_reply(self, visitor: Visitor, was: Room) -> Bool {
 
 // The call that gave the visitor this status left them exactly the time that they're due.
 spec fn Room.gave_due_time(self, status: Status, visitor: Visitor, was: Room) -> Bool {
-  promised = was.deadlines.until.get(visitor) else @now
+  promised = match was.deadlines.until.get(visitor) {
+    some(until) if was.has_told(visitor, @now) => until
+    else => @now + @settings.invitation_time
+  }
+
   match status {
     :early(_, _) | :waiting(_, _, _) =>
       @deadlines.until.get(visitor) == @now + @settings.max_absence
-    :invited(until) if was.holds_seat(visitor, :invited, @now) => until == promised
-    :invited(until) => until == @now + @settings.invitation_time
+    :invited(until) => until == promised
     :inside(until) => until == max(promised, @now + @settings.session_idle)
     :unknown => not @knows(visitor)
   }

@@ -99,14 +99,14 @@ fn Model.answer(edit self, call: Call, visitor: Visitor) -> Standing {
     return if @now < @settings.opens_at { :early } else { :waiting(index - @settings.capacity + 1) }
   }
 
+  if not person.was_told { person.until = @now + @settings.invitation_time }
+  person.was_told = true
   if call is :enter or person.has_entered {
     person.has_entered = true
     person.until = max(person.until, @now + @settings.session_idle)
     return :inside(person.until)
   }
 
-  if not person.was_told { person.until = @now + @settings.invitation_time }
-  person.was_told = true
   :invited(person.until)
 }
 
