@@ -13,6 +13,8 @@ data Crowd {
   early_lookers: F64 = 0.0,
   late_lookers: F64 = 0.0,
   look: Duration = 0s,
+  // Whether the early ones stay until opening, and then take their look.
+  waits_to_look: Bool = false,
   // Whether those who leave the line say so, or just stop polling.
   says_goodbye: Bool = false,
 }
@@ -56,9 +58,16 @@ fn SignUp.plan(edit self, time: Moment, id: Size, action: Action) {
 fn SignUp.add_person(edit self, is_early: Bool) {
   arrival = if is_early { opening - @up_to(10m) } else { opening + @up_to(30m) }
   lookers = if is_early { @crowd.early_lookers } else { @crowd.late_lookers }
-  patience = if @rng.float() < lookers { @crowd.look } else { @up_to(@crowd.most_patience) }
+  gives_up_at = if @rng.float() >= lookers {
+    arrival + @up_to(@crowd.most_patience)
+  } else if @crowd.waits_to_look {
+    max(arrival, opening) + @crowd.look
+  } else {
+    arrival + @crowd.look
+  }
+
   @plan(arrival, @people.size, :arrive)
-  @people.push(Person { gives_up_at: arrival + patience })
+  @people.push(Person { gives_up_at })
 }
 
 fn SignUp.act(edit self, event: Event) {
@@ -120,6 +129,17 @@ test "if everyone gives up within an hour, the median wait is up to a fifth shor
 test "early visitors who only take a look don't make the estimates too hopeful" {
   crowd = Crowd { early_lookers: 0.5, look: each(0s, 45s), says_goodbye: each(false, true) }
   expect 0.9 <= median(play(crowd, 1)) <= 1.1
+}
+
+test "early visitors who tire of the countdown don't make the estimates too hopeful" {
+  crowd = Crowd { early_lookers: 0.5, look: 3m, says_goodbye: each(false, true) }
+  expect 0.9 <= median(play(crowd, 1)) <= 1.1
+}
+
+test "early visitors who see their position and leave don't make later estimates too hopeful" {
+  says_goodbye = each(false, true)
+  outcomes = play(Crowd { early_lookers: 0.5, look: 45s, waits_to_look: true, says_goodbye }, 1)
+  expect 0.9 <= median(outcomes.filter(came_last)) <= 1.1
 }
 
 test "late visitors who see the line and leave don't make the estimates too hopeful" {
