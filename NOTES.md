@@ -27,4 +27,4 @@
 - Someone who departs, runs out of time or lets an invitation lapse starts again at the back.
 - A visitor is told to poll again after about a quarter of their estimated wait. Before opening it's about `longest_poll`, so the first invitations can take that long to be seen.
 - The estimated wait can rise as well as fall.
-- Someone who leaves the line, or stops polling, within a minute of arriving isn't counted as giving up, so a crowd that only takes a look doesn't shorten the estimates of those who stay.
+- Someone who leaves the line, or stops polling, before opening or within a minute of opening or arriving isn't counted as giving up, so a crowd that only takes a look doesn't shorten the estimates of those who stay.

@@ -252,7 +252,7 @@ fn Room.forget(edit self, visitor: Visitor, last_seen: Moment) {
   }
 
   if @deadlines.remove(visitor) is some(arrived_at) and @line.has(visitor) {
-    @pace.note_given_up(stayed: last_seen - arrived_at)
+    @pace.note_given_up(stayed: last_seen - max(arrived_at, @settings.opens_at))
   }
 
   @line.leave(visitor)

@@ -23,16 +23,18 @@ pub type Pace {
   waiting_seconds: F64 = 0.0,
 }
 
+// It only starts to learn at opening, since a countdown says nothing of people's patience in line.
 pub fn Pace.new(settings: Settings, now: Moment) -> Pace {
   Pace {
     capacity: F64(settings.capacity),
-    counted_until: now,
+    counted_until: max(now, settings.opens_at),
     hold_seconds: settings.typical_session.float_seconds(),
   }
 }
 
 // Records that this many were in line, and this many held seats, from the last call until now.
 pub fn Pace.pass_time(edit self, now: Moment, in_line: Size, seated: Size) {
+  if now < @counted_until { return }
   seconds = (now - @counted_until).float_seconds()
   @counted_until = now
 
@@ -47,7 +49,7 @@ pub fn Pace.pass_time(edit self, now: Moment, in_line: Size, seated: Size) {
 
 pub fn Pace.note_seat_freed(edit self) { @hold_seconds *= 1.0 - 1.0 / @seats_averaged() }
 
-// Records that someone left the line, whose last call was this long after they arrived.
+// Records that someone left the line, whose last call was this long after they had a position.
 pub fn Pace.note_given_up(edit self, stayed: Duration) {
   if stayed >= quick_look { @given_up += 1.0 }
 }

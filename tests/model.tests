@@ -48,7 +48,7 @@ fn Model.seated(self) -> Int {
 
 fn Model.remove(edit self, index: Size, had_seat: Bool) {
   person = @people.remove(index)
-  @observer.see_leave(had_seat, person.seen_at - person.arrived_at)
+  @observer.see_leave(had_seat, person.arrived_at, person.seen_at)
 }
 
 fn Model.move_to(edit self, time: Moment) {

@@ -24,15 +24,16 @@ pub fn Observer.watch_until(edit self, time: Moment, in_line: Int, seated: Int) 
   seconds = (time - @watched_until).float_seconds()
   fade = (-seconds / (30.0 * 60.0)).exp()
   @seat_time += F64(seated) * seconds
-  @line_time = fade * @line_time + F64(in_line) * seconds
+  open_for = max(time, @settings.opens_at) - max(@watched_until, @settings.opens_at)
+  @line_time = fade * @line_time + F64(in_line) * open_for.float_seconds()
   @quitters *= fade
   @watched_until = time
 }
 
-pub fn Observer.see_leave(edit self, had_seat: Bool, stayed: Duration) {
+pub fn Observer.see_leave(edit self, had_seat: Bool, arrived_at: Moment, seen_at: Moment) {
   if had_seat {
     @seat_time -= @seat_time / latest_seats(@settings)
-  } else if stayed >= 1m {
+  } else if seen_at - arrived_at >= 1m and seen_at - @settings.opens_at >= 1m {
     @quitters += 1.0
   }
 }
