@@ -86,6 +86,7 @@ pub type Room {
 
 // Makes an empty room. The secret decides the shuffle, so it should be sixteen fresh random bytes.
 export fn Room.new(settings: Settings, secret: Secret, now: Moment) -> Room {
+  claim terminates
   claim result.settings == settings and result.secret == secret and result.now == now
   claim result.line.size() == 0 and result.seats.is_empty()
 
