@@ -80,6 +80,24 @@ fn bad_settings_are_refused_with_the_reason() {
 }
 
 #[test]
+fn the_least_and_the_greatest_settings_are_accepted() {
+    for (capacity, micros) in [(1, 1), (1 << 56, 1 << 59)] {
+        let settings = Settings {
+            capacity,
+            opens_at: at(OPENING),
+            typical_session: Micros(micros),
+            shortest_poll: Micros(micros),
+            longest_poll: Micros(micros),
+            max_absence: Micros(2 * micros),
+            invitation_time: Micros(2 * micros),
+            session_idle: Micros(micros),
+        };
+        let reply = Front::new(&settings, at(0)).unwrap().visit(None, at(OPENING)).unwrap();
+        assert!(matches!(reply.status, Status::Inside { .. }));
+    }
+}
+
+#[test]
 fn many_threads_at_once_never_overfill_the_portal_or_move_back() {
     let front = front(3);
     let in_portal = AtomicUsize::new(0);
