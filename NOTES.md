@@ -3,8 +3,10 @@
 ## Open questions about the spec
 - **How are no-shows "allowed for"?** Inviting extra people would break the capacity rule, so nothing is overbooked. An unused invitation lapses and goes to the next in line, and the estimated wait discounts people who give up.
 - **Is a visitor who keeps polling, but never accepts an invitation, "still present"?** Taken as no: the invitation lapses at the time that they were told, or they could hold a seat forever.
-- **What ends a session whose departure is never reported,** as when a tab is closed? Taken as a spell with no requests (`session_idle`). A session that stays busy has no time limit.
-- **Must the line survive a restart or an outage of the server?** Taken as no. It lives in memory, and an outage that's longer than `max_absence` counts as everyone's absence, unless the server pauses the clock that it gives the room.
+- **What ends a session whose departure is never reported,** as when a tab is closed? Taken as a spell with no requests (`session_idle`). A session that stays busy has no time limit, so a forgotten tab that keeps polling from inside holds its seat forever. The alternative is a longest session, which could cut someone off in the middle of a form.
+- **Must the line survive a restart or an outage of the server?** Taken as no. It lives in memory, and an outage counts as everyone's absence, unless the server pauses the clock that it gives the room. With the default settings, one of 75 s costs a few places, one of 90 s about a quarter of them, and one of over 2 minutes all. The alternative is to save the room, and to add a call that excuses an outage.
+- **Should the room doubt its clock?** Taken as no, since it can't tell a leap from a quiet spell. One call that's dated a day ahead empties the line and opens the doors, and then no abandoned seat is freed for a day. The alternative is to refuse a leap over some limit, which needs the server to call on a timer.
+- **May a first request begin a session?** The Rust caller lets it, if a seat is free. So a client that never returns its cookie, such as a health check or a browser that reloads before the first reply, holds a seat for `session_idle`, and that browser starts again at the back. The alternative is to set the cookie by a redirect before calling `arrive`.
 
 ## Rules that must always hold
 1. **The portal is never overfull.** Active sessions and open invitations together never exceed capacity.
@@ -27,4 +29,4 @@
 - Someone who departs, runs out of time or lets an invitation lapse starts again at the back.
 - A visitor is told to poll again after about a quarter of their estimated wait. Before opening it's about `longest_poll`, so the first invitations can take that long to be seen.
 - The estimated wait can rise as well as fall.
-- Someone who leaves the line, or stops polling, before opening or within a minute of opening or arriving isn't counted as giving up, so a crowd that only takes a look doesn't shorten the estimates of those who stay.
+- Someone who leaves the line, or stops polling, only counts as giving up if they've been in it for a minute with the doors open, so a crowd that only takes a look doesn't shorten the estimates of those who stay.

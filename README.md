@@ -44,18 +44,18 @@ fn main() -> Result<(), CallError> {
 
 - **Call `enter` for every request to the portal.** That keeps the session alive, and tells you if it has ended and its seat has gone to someone else.
 - **Call `depart` on sign-out,** and not when a page or a connection closes, as it does in a reload.
-- **Give it a clock that doesn't jump,** such as the time at startup plus `Instant::elapsed`. A step back is ignored, but a leap forward counts as everyone's absence. It needs no timer.
+- **Give it a clock that doesn't jump,** such as the time at startup plus `Instant::elapsed`. The room goes by the latest time that it has been given. A leap forward counts as everyone's absence, and may open the doors. After a step back, nothing lapses until the clock catches up. It needs no timer.
 - **Limit how fast you hand out ids.** Each is a place in line, and the room can't tell that two are one person.
 
 | Setting | Default | Meaning |
 |-|-|-|
 | `capacity` | | The most sessions and open invitations, taken together |
 | `opens_at` | | When the doors open |
-| `max_absence` | 2 min | How long a place is kept after the visitor's last call. At least twice `longest_poll` |
+| `max_absence` | 2 min | How long a place is kept after the visitor's last call. At least twice `longest_poll`, and more if a lost poll and then a slow one are to be safe |
 | `invitation_time` | 3 min | The time to enter, from first being told. At least `max_absence` |
 | `session_idle` | 15 min | How long a session lasts after its last call |
 | `shortest_poll`, `longest_poll` | 2 s, 30 s | The range of `poll_after` |
-| `typical_session` | 10 min | A first guess, from which the estimates learn |
+| `typical_session` | 10 min | A first guess at how long a seat is held, from which the estimates learn. Include `session_idle` for those who don't sign out |
 
 With a million in line, a call took about 2 µs and the room about 250 MB. The call that opened the doors took 0.25 s, and one that dropped the whole million took 0.8 s.
 
@@ -78,7 +78,8 @@ These hold for any settings, calls and times. [room/rules.stet](room/rules.stet)
 - The estimated wait, which is a forecast. [tests/forecast.tests](tests/forecast.tests) compares first estimates with real waits of over five minutes, for 3,000 visitors and 200 seats.
   - If `typical_session` is right, the median wait is within a tenth of its estimate, even if half of the early or the late visitors take a quick look and leave, or half of the early ones leave after three minutes. If everyone gives up within an hour, it's up to a fifth shorter. In the demo, nine in ten waits are within about a quarter.
   - If `typical_session` is out by a factor of three, so are the estimates at opening. Half an hour later, they have recovered from a guess that was too short, but only partly from one that was too long.
-  - It assumes that people give up at a steady rate after their first minute with a position. It learns nothing before opening, so the first estimates assume that everyone stays. If many leave together later than that, the estimates are too short for a while.
+  - It assumes that people give up at a steady rate after their first minute with a position. It learns nothing before opening, so the first estimates assume that everyone stays. If many leave together later than that, or lose their places in an outage, the estimates are too short for a while.
+  - What happened before opening has no effect on it, apart from who is still there.
 - The Rust caller, including many threads at once. Settings are checked at run time, by `Room::new`.
 
 Every part of every reply is also compared with a [slow model](tests/model.tests), which shares none of the library's logic. It uses the same formula for the estimate, so it checks the bookkeeping and not the forecast.

@@ -4,7 +4,8 @@ pub data Settings {
   capacity: Size,
   // When the doors open. Nobody is invited before then.
   opens_at: Moment,
-  // A first guess at how long a session lasts. Estimated waits start from it, and then learn.
+  // A first guess at how long a seat is held, which includes `session_idle` for those who don't
+  // sign out. Estimated waits start from it, and then learn.
   typical_session: Duration = 10m,
   // The least time that a visitor is told to leave between polls.
   shortest_poll: Duration = 2s,
