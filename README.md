@@ -78,8 +78,8 @@ These hold for any settings, calls and times. [room/rules.stet](room/rules.stet)
 - The estimated wait, which is a forecast. [tests/forecast.tests](tests/forecast.tests) compares first estimates with real waits of over five minutes, for 3,000 visitors and 200 seats.
   - If `typical_session` is right, the median wait is within a tenth of its estimate, even if half of the early or the late visitors take a quick look and leave, or half of the early ones leave after three minutes. If everyone gives up within an hour, it's up to a fifth shorter. In the demo, nine in ten waits are within about a quarter.
   - If `typical_session` is out by a factor of three, so are the estimates at opening. Half an hour later, they have recovered from a guess that was too short, but only partly from one that was too long.
-  - It assumes that people give up at a steady rate after their first minute with a position. It learns nothing before opening, so the first estimates assume that everyone stays. If many leave together later than that, or lose their places in an outage, the estimates are too short for a while.
-  - What happened before opening has no effect on it, apart from who is still there.
+  - It assumes that people give up at a steady rate after their first minute with a position. If many leave together later than that, or lose their places in an outage, the estimates are too short for a while.
+  - It learns nothing before opening, so the estimates at opening assume that everyone stays, and are too long if many then leave.
 - The Rust caller, including many threads at once. Settings are checked at run time, by `Room::new`.
 
 Every part of every reply is also compared with a [slow model](tests/model.tests), which shares none of the library's logic. It uses the same formula for the estimate, so it checks the bookkeeping and not the forecast.
