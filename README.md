@@ -70,7 +70,7 @@ These hold for any settings, calls and times. [room/rules.stet](room/rules.stet)
 - A place lasts exactly `max_absence` from its visitor's last call. An invitation lasts exactly `invitation_time` from the first reply that tells of it, however they poll. A session lasts `session_idle` from their last call, or until its invitation would have lapsed if that's later. Nobody else's call changes those times.
 - `poll_after` is between `shortest_poll` and `longest_poll`. It aims at a quarter of the estimated wait, or at `longest_poll` if that's less or the doors are shut. It's at most a quarter under that aim, and only over it to reach `shortest_poll`.
 - After every call, nobody whose time has run out holds a place or a seat, and once the doors are open nobody waits while a seat is free.
-- No call loops forever, and no index or sum in the library's own code can panic. That doesn't cover running out of memory, or a deliberate `panic`. The library has none, but the sorted map that it uses has one.
+- No call loops forever, and no index or sum in the library's own code can panic. That doesn't cover running out of memory, or a deliberate `panic`. The library has none, and its sorted map only panics when memory runs out.
 
 ## What's only tested
 - That the shuffle gives everyone the same chance, and that no reply before opening hints at it. Both need a secret that's random and stays on the server.
