@@ -18,6 +18,22 @@ fn first_visit(front: &Front, seconds: u64) -> String {
     front.visit(None, at(seconds)).unwrap().set_cookie.unwrap()
 }
 
+/// Asks for the portal, and returns the new cookie that the reply must give.
+fn new_cookie(front: &Front, cookie: Option<&str>, seconds: u64) -> String {
+    front.visit(cookie, at(seconds)).unwrap().set_cookie.unwrap()
+}
+
+/// Asks for the portal with a cookie that must be accepted.
+fn visit(front: &Front, cookie: &str, seconds: u64) -> Status {
+    let reply = front.visit(Some(cookie), at(seconds)).unwrap();
+    assert_eq!(reply.set_cookie, None);
+    reply.status
+}
+
+fn counts(waiting: usize, invited: usize, inside: usize) -> Counts {
+    Counts { waiting, invited, inside }
+}
+
 fn position(status: Status) -> Option<usize> {
     match status {
         Status::Waiting { position, .. } => Some(position),
@@ -50,6 +66,27 @@ fn a_reload_keeps_the_cookie_and_the_place_until_the_absence_is_too_long() {
     let too_late = front.visit(Some(&bob), at(OPENING + 121)).unwrap();
     assert_eq!(position(too_late.status), Some(2));
     assert_ne!(too_late.set_cookie.unwrap(), bob);
+}
+
+#[test]
+fn a_reload_after_a_lost_first_reply_gets_the_free_seat() {
+    let front = front(1);
+    let _lost = new_cookie(&front, None, OPENING);
+    let ann = new_cookie(&front, None, OPENING + 2);
+    assert_eq!(visit(&front, &ann, OPENING + 3), Status::Inside { until: at(OPENING + 903) });
+    assert_eq!(front.counts(at(OPENING + 3)).unwrap(), counts(0, 0, 1));
+}
+
+#[test]
+fn a_health_check_takes_no_place_or_seat() {
+    let front = front(50);
+    for seconds in (OPENING..=OPENING + 900).step_by(10) {
+        new_cookie(&front, None, seconds);
+        assert_eq!(front.counts(at(seconds)).unwrap(), counts(0, 0, 0));
+    }
+
+    let ann = new_cookie(&front, None, OPENING + 901);
+    assert_eq!(visit(&front, &ann, OPENING + 901), Status::Inside { until: at(OPENING + 1801) });
 }
 
 #[test]
