@@ -1,8 +1,8 @@
 // Holds a rush of visitors in a fair line, and invites them in as seats come free. A seat is one
 // unit of capacity, held first by an invitation and then by the session that follows.
 //
-// The server keeps the cookies, the connections and the clock. Each call is told the time and first
-// does whatever has fallen due, so the room needs no timer.
+// The server keeps the cookies, the connections and the clock. Each call that changes the room is
+// told the time and first does whatever has fallen due, so the room needs no timer.
 
 pub module
 
@@ -173,14 +173,22 @@ export fn Room.counts(edit self, now: Moment) -> Counts {
   }
 }
 
+// Says whether the visitor had a place or a seat after the last call, which may since have lapsed.
+// Any call that's told the time can shift the estimates a little, and this changes nothing, so use
+// it to turn away a made-up id.
+export fn Room.knows(self, visitor: Visitor) -> Bool {
+  claim terminates
+  claim result == (@line.has(visitor) or @seats.has(visitor))
+
+  @deadlines.until.has(visitor)
+}
+
 fn Room.is_open(self) -> Bool {
   // The rules call this too, so a slip here would otherwise change them along with the code.
   claim result == (@settings.opens_at - @now <= 0s)
 
   @now >= @settings.opens_at
 }
-
-fn Room.knows(self, visitor: Visitor) -> Bool { @deadlines.until.has(visitor) }
 
 fn Room.catch_up(edit self, now: Moment) {
   claim @now == max(old @now, now)

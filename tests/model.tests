@@ -139,6 +139,7 @@ fn compare(edit room: Room, edit model: Model, call: Call, visitor: Visitor, now
     expect delay == poll_after(model.settings, visitor, wait)
   }
 
+  expect room.knows(visitor) == model.people.any(person => person.visitor == visitor)
   expect room.counts(now) == model.counts()
 }
 
