@@ -6,7 +6,6 @@
 - **What ends a session whose departure is never reported,** as when a tab is closed? Taken as a spell with no requests (`session_idle`). A session that stays busy has no time limit, so a forgotten tab that keeps polling from inside holds its seat forever. The alternative is a longest session, which could cut someone off in the middle of a form.
 - **Must the line survive a restart or an outage of the server?** Taken as no. It lives in memory, and an outage counts as everyone's absence, unless the server pauses the clock that it gives the room. With the default settings, one of 75 s costs a few places, one of 90 s about a quarter of them, and one of over 2 minutes all. The alternative is to save the room, and to add a call that excuses an outage.
 - **Should the room doubt its clock?** Taken as no, since it can't tell a leap from a quiet spell. One call that's dated a day ahead empties the line and opens the doors, and then no abandoned seat is freed for a day. The alternative is to refuse a leap over some limit, which needs the server to call on a timer.
-- **May a first request begin a session?** The Rust caller lets it, if a seat is free. So a client that never returns its cookie, such as a health check or a browser that reloads before the first reply, holds a seat for `session_idle`, and that browser starts again at the back. The alternative is to set the cookie by a redirect before calling `arrive`.
 
 ## Rules that must always hold
 1. **The portal is never overfull.** Active sessions and open invitations together never exceed capacity.
@@ -18,6 +17,8 @@
 7. **I'm never kept waiting while a seat is free,** and nobody gets in before opening.
 8. **My place, invitation or session lasts as long as the settings say,** and nobody else's call changes that.
 9. **Only my own `arrive` gives me a place, and only my own `enter` begins my session.**
+10. **A client that never brings a cookie back never holds a place or a seat,** and changes nobody else's position or wait.
+11. **Reloading never leaves me waiting behind myself,** even before the first reply has come.
 
 ## Other rules that a user would notice
 - The count of people ahead includes those who are briefly away, and leaves out those who are already invited.

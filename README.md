@@ -40,7 +40,7 @@ fn main() -> Result<(), CallError> {
 | `Waiting { position, estimated_wait, poll_after }` | Shows the position (1 is next), and has the page `poll` again |
 | `Invited { until }` | Calls `enter` by then |
 | `Inside { until }` | Serves the portal. No other status allows that |
-| `Unknown` | Calls `arrive` with a new id |
+| `Unknown` | Treats it as no cookie ([below](#a-first-request)). After a poll, has the page go to the portal |
 
 - **Call `enter` for every request to the portal.** That keeps the session alive, and tells you if it has ended and its seat has gone to someone else.
 - **Call `depart` on sign-out,** and not when a page or a connection closes, as it does in a reload.
@@ -58,6 +58,15 @@ fn main() -> Result<(), CallError> {
 | `typical_session` | 10 min | A first guess at how long a seat is held, from which the estimates learn. Include `session_idle` for those who don't sign out |
 
 With a million in line, a call took about 2 µs and the room about 250 MB. The call that opened the doors took 0.25 s, and one that dropped the whole million took 0.8 s.
+
+### A first request
+**Don't call `arrive` until the visitor's cookie has come back.** Otherwise a health check takes a seat, and someone who reloads before the first reply waits behind themselves. The Rust caller does the following, and your own should too.
+1. If a request for the portal has no cookie, make up a random id, and note when you gave it. Set it as the cookie, and redirect the browser straight back (`Reply::SendBack`), with `Cache-Control: no-store`. Don't call the room, and don't serve the portal.
+2. When a request for the portal brings that id back within `max_absence`, cross it off, and call `arrive` and then `enter`. That moment settles the visitor's order, and whether they're early. Do it all under one lock, or a reload in between would be given a second id. Until then, answer a poll with `Unknown`.
+3. Forget the ids that don't come back in time. Don't cap their number, or a flood would push out real visitors.
+4. Any other cookie that the room doesn't know counts as no cookie, so a browser can't choose its id. Ask `Room::knows` before you pass one on, since it changes nothing, and any other call can shift the estimates a little.
+
+**A browser that refuses cookies** would be sent round forever, and your HTTP handler has to stop that, even with the Rust caller. Add a mark to the redirect's URL, such as `?sent_back=1`. If a marked request would be sent back again, set the cookie but don't redirect. Show a page that says that the portal needs cookies, with a link to try again, which also serves someone who followed a saved link or came back late. Don't put the id in the URL instead, since whoever sees it can use the place.
 
 ## What's proved
 These hold for any settings, calls and times. [room/rules.stet](room/rules.stet) has the exact terms.

@@ -1,68 +1,86 @@
 //! The part of a front server that joins its cookies to the waiting room. It has no HTTP in it, so
 //! any framework's handlers can share one `Front`.
 
+mod new_ids;
+
+use new_ids::NewIds;
 use std::{error::Error, fs::File, io::Read, sync::Mutex, sync::MutexGuard, time::SystemTime};
 use stet_waiting_room::{Counts, Room, Settings, Status};
 
 pub type Result<T> = std::result::Result<T, Box<dyn Error + Send + Sync>>;
 
 pub struct Front {
-    room: Mutex<Room>,
+    state: Mutex<State>,
 }
 
-pub struct Reply {
+/// These share a lock, or a reload could find its id in neither, and be given a second one.
+struct State {
+    room: Room,
+    new_ids: NewIds,
+}
+
+#[derive(Debug, PartialEq)]
+pub enum Reply {
+    /// Set this cookie, and redirect the browser straight back. Don't serve the portal. README.md
+    /// says how to stop a browser that refuses cookies from going round forever.
+    SendBack { set_cookie: String },
     /// Serve the portal if this is `Inside`, and otherwise the waiting page.
-    pub status: Status,
-    /// A new value for the visitor's cookie, if they've just been given a place.
-    pub set_cookie: Option<String>,
+    Status(Status),
 }
 
 impl Front {
     pub fn new(settings: &Settings, now: SystemTime) -> Result<Front> {
         let room = Room::new(settings, &random_bytes()?, now)?;
-        Ok(Front { room: Mutex::new(room) })
+        let new_ids = NewIds::new(settings.max_absence.try_into()?);
+        Ok(Front { state: Mutex::new(State { room, new_ids }) })
     }
 
     /// Handles any request for the portal, including a first visit and a reload.
     pub fn visit(&self, cookie: Option<&str>, now: SystemTime) -> Result<Reply> {
         if let Some(visitor) = cookie.and_then(parse_cookie) {
-            let status = self.room().enter(visitor, now)?;
-            if status != Status::Unknown {
-                return Ok(Reply { status, set_cookie: None });
+            let State { room, new_ids } = &mut *self.state();
+            if new_ids.redeem(visitor, now) {
+                room.arrive(visitor, now)?;
+            }
+            if room.knows(visitor)? {
+                match room.enter(visitor, now)? {
+                    Status::Unknown => {} // Their time ran out since the room's last call.
+                    status => return Ok(Reply::Status(status)),
+                }
             }
         }
 
-        // An id that the room doesn't know is never reused, so a browser can't choose its own.
+        // The room hears nothing of this id until it comes back, since the reply may be lost or
+        // ignored. It's always a fresh one, so a browser can't choose its own.
         let visitor = i128::from_le_bytes(random_bytes()?);
-        let mut room = self.room();
-        let status = match room.arrive(visitor, now)? {
-            Status::Invited { .. } => room.enter(visitor, now)?,
-            status => status,
-        };
-        Ok(Reply { status, set_cookie: Some(format!("{visitor:032x}")) })
+        self.state().new_ids.add(visitor, now);
+        Ok(Reply::SendBack { set_cookie: format!("{visitor:032x}") })
     }
 
-    /// Handles the waiting page's poll. On `Invited` or `Inside`, the page goes to the portal.
+    /// Handles the waiting page's poll. On `Invited`, `Inside` or `Unknown`, the page goes to the
+    /// portal.
     pub fn poll(&self, cookie: &str, now: SystemTime) -> Result<Status> {
+        let room = &mut self.state().room;
         match parse_cookie(cookie) {
-            Some(visitor) => Ok(self.room().poll(visitor, now)?),
-            None => Ok(Status::Unknown),
+            Some(visitor) if room.knows(visitor)? => Ok(room.poll(visitor, now)?),
+            _ => Ok(Status::Unknown),
         }
     }
 
     pub fn sign_out(&self, cookie: &str, now: SystemTime) -> Result<()> {
-        if let Some(visitor) = parse_cookie(cookie) {
-            self.room().depart(visitor, now)?;
+        let room = &mut self.state().room;
+        match parse_cookie(cookie) {
+            Some(visitor) if room.knows(visitor)? => Ok(room.depart(visitor, now)?),
+            _ => Ok(()),
         }
-        Ok(())
     }
 
     pub fn counts(&self, now: SystemTime) -> Result<Counts> {
-        Ok(self.room().counts(now)?)
+        Ok(self.state().room.counts(now)?)
     }
 
-    fn room(&self) -> MutexGuard<'_, Room> {
-        self.room.lock().expect("nothing panics while it holds the room")
+    fn state(&self) -> MutexGuard<'_, State> {
+        self.state.lock().expect("nothing panics while it holds the lock")
     }
 }
 

@@ -1,4 +1,4 @@
-use front::Front;
+use front::{Front, Reply};
 use std::sync::atomic::{AtomicUsize, Ordering::SeqCst};
 use std::thread;
 use std::time::{Duration, SystemTime};
@@ -14,20 +14,27 @@ fn front(capacity: usize) -> Front {
     Front::new(&Settings::with_defaults(capacity, at(OPENING)), at(0)).unwrap()
 }
 
+/// Gets a cookie, and brings it back in the same second.
 fn first_visit(front: &Front, seconds: u64) -> String {
-    front.visit(None, at(seconds)).unwrap().set_cookie.unwrap()
+    let cookie = new_cookie(front, None, seconds);
+    visit(front, &cookie, seconds);
+    cookie
 }
 
 /// Asks for the portal, and returns the new cookie that the reply must give.
 fn new_cookie(front: &Front, cookie: Option<&str>, seconds: u64) -> String {
-    front.visit(cookie, at(seconds)).unwrap().set_cookie.unwrap()
+    match front.visit(cookie, at(seconds)).unwrap() {
+        Reply::SendBack { set_cookie } if Some(&*set_cookie) != cookie => set_cookie,
+        other => panic!("unexpected {other:?}"),
+    }
 }
 
 /// Asks for the portal with a cookie that must be accepted.
 fn visit(front: &Front, cookie: &str, seconds: u64) -> Status {
-    let reply = front.visit(Some(cookie), at(seconds)).unwrap();
-    assert_eq!(reply.set_cookie, None);
-    reply.status
+    match front.visit(Some(cookie), at(seconds)).unwrap() {
+        Reply::Status(status) => status,
+        other => panic!("unexpected {other:?}"),
+    }
 }
 
 fn counts(waiting: usize, invited: usize, inside: usize) -> Counts {
@@ -51,7 +58,7 @@ fn a_visitor_waits_is_invited_and_enters() {
     front.sign_out(&ann, at(OPENING + 10)).unwrap();
     let invitation = front.poll(&bob, at(OPENING + 20)).unwrap();
     assert_eq!(invitation, Status::Invited { until: at(OPENING + 200) });
-    let session = front.visit(Some(&bob), at(OPENING + 21)).unwrap().status;
+    let session = visit(&front, &bob, OPENING + 21);
     assert_eq!(session, Status::Inside { until: at(OPENING + 921) });
 }
 
@@ -60,12 +67,10 @@ fn a_reload_keeps_the_cookie_and_the_place_until_the_absence_is_too_long() {
     let front = front(1);
     let [_ann, bob, cat] = [0; 3].map(|_| first_visit(&front, OPENING));
 
-    let reload = front.visit(Some(&cat), at(OPENING + 120)).unwrap();
-    assert_eq!((position(reload.status), reload.set_cookie), (Some(2), None));
+    assert_eq!(position(visit(&front, &cat, OPENING + 120)), Some(2));
 
-    let too_late = front.visit(Some(&bob), at(OPENING + 121)).unwrap();
-    assert_eq!(position(too_late.status), Some(2));
-    assert_ne!(too_late.set_cookie.unwrap(), bob);
+    let bob = new_cookie(&front, Some(&bob), OPENING + 121);
+    assert_eq!(position(visit(&front, &bob, OPENING + 121)), Some(2));
 }
 
 #[test]
@@ -93,7 +98,7 @@ fn a_health_check_takes_no_place_or_seat() {
 fn a_made_up_cookie_is_replaced() {
     let front = front(1);
     for cookie in ["", "not hex", "00000000000000000000000000000001", &"f".repeat(33)] {
-        assert_ne!(front.visit(Some(cookie), at(0)).unwrap().set_cookie.unwrap(), cookie);
+        assert_ne!(new_cookie(&front, Some(cookie), 0), cookie);
         assert_eq!(front.poll(cookie, at(0)).unwrap(), Status::Unknown);
     }
 }
@@ -129,8 +134,9 @@ fn the_least_and_the_greatest_settings_are_accepted() {
             invitation_time: Micros(2 * micros),
             session_idle: Micros(micros),
         };
-        let reply = Front::new(&settings, at(0)).unwrap().visit(None, at(OPENING)).unwrap();
-        assert!(matches!(reply.status, Status::Inside { .. }));
+        let front = Front::new(&settings, at(0)).unwrap();
+        let cookie = new_cookie(&front, None, OPENING);
+        assert!(matches!(visit(&front, &cookie, OPENING), Status::Inside { .. }));
     }
 }
 
@@ -142,7 +148,7 @@ fn many_threads_at_once_never_overfill_the_portal_or_move_back() {
         let cookie = first_visit(&front, OPENING);
         let mut last_position = usize::MAX;
         loop {
-            match front.visit(Some(&cookie), at(OPENING)).unwrap().status {
+            match visit(&front, &cookie, OPENING) {
                 Status::Inside { .. } => break,
                 Status::Waiting { position, .. } => {
                     assert!(position <= last_position);

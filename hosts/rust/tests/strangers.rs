@@ -1,7 +1,7 @@
 //! Gives two fronts the same drawn visitors. One of them also gets requests from strangers who never
 //! bring a cookie back, and extra reloads whose replies are lost. No visitor may see a difference.
 
-use front::Front;
+use front::{Front, Reply};
 use std::hash::{DefaultHasher, Hasher};
 use std::time::{Duration, SystemTime};
 use stet_waiting_room::{stet::Micros, Settings, Status};
@@ -44,11 +44,13 @@ impl Browser {
     fn send(&mut self, front: &Front, request: Request, now: SystemTime) -> Option<Status> {
         let cookie = self.cookie.as_deref();
         let mut status = match request {
-            Request::Visit => {
-                let reply = front.visit(cookie, now).unwrap();
-                self.cookie = reply.set_cookie.or(self.cookie.take());
-                reply.status
-            }
+            Request::Visit => match front.visit(cookie, now).unwrap() {
+                Reply::Status(status) => status,
+                Reply::SendBack { set_cookie } => {
+                    self.cookie = Some(set_cookie);
+                    return None;
+                }
+            },
             Request::Poll => front.poll(cookie?, now).unwrap(),
             Request::SignOut => {
                 front.sign_out(cookie?, now).unwrap();
