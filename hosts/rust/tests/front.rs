@@ -1,5 +1,6 @@
 use front::{Front, Reply};
 use std::sync::atomic::{AtomicUsize, Ordering::SeqCst};
+use std::sync::Barrier;
 use std::thread;
 use std::time::{Duration, SystemTime};
 use stet_waiting_room::{stet::Micros, Counts, Settings, Status};
@@ -95,6 +96,70 @@ fn a_health_check_takes_no_place_or_seat() {
 }
 
 #[test]
+fn the_order_is_that_in_which_cookies_come_back() {
+    let front = front(1);
+    let _ann = first_visit(&front, OPENING);
+    let bob = new_cookie(&front, None, OPENING + 10);
+    let cat = new_cookie(&front, None, OPENING + 11);
+    assert_eq!(position(visit(&front, &cat, OPENING + 12)), Some(1));
+    assert_eq!(position(visit(&front, &bob, OPENING + 13)), Some(2));
+    assert_eq!(position(visit(&front, &bob, OPENING + 14)), Some(2));
+}
+
+#[test]
+fn a_cookie_that_comes_back_at_opening_is_late() {
+    let front = front(1);
+    let ann = new_cookie(&front, None, OPENING - 10);
+    let status = visit(&front, &ann, OPENING - 10);
+    assert!(matches!(status, Status::Early { opens_in, .. } if opens_in == Micros::from_secs(10)));
+
+    let bob = new_cookie(&front, None, OPENING - 1);
+    assert_eq!(position(visit(&front, &bob, OPENING)), Some(1));
+    let invitation = front.poll(&ann, at(OPENING + 1)).unwrap();
+    assert_eq!(invitation, Status::Invited { until: at(OPENING + 181) });
+}
+
+#[test]
+fn a_new_cookie_has_max_absence_to_come_back_and_a_poll_does_not_count() {
+    let usual = Settings::with_defaults(2, at(OPENING));
+    let shorter = Settings { max_absence: Micros::from_secs(70), ..usual };
+    for (settings, deadline) in [(usual, OPENING + 120), (shorter, OPENING + 70)] {
+        let front = Front::new(&settings, at(0)).unwrap();
+        let [ann, bob] = [0; 2].map(|_| new_cookie(&front, None, OPENING));
+        for cookie in [&ann, &bob] {
+            assert_eq!(front.poll(cookie, at(OPENING + 60)).unwrap(), Status::Unknown);
+        }
+
+        assert_eq!(visit(&front, &ann, deadline), Status::Inside { until: at(deadline + 900) });
+        new_cookie(&front, Some(&bob), deadline + 1);
+        assert_eq!(front.counts(at(deadline + 1)).unwrap(), counts(0, 0, 1));
+    }
+}
+
+#[test]
+fn someone_who_signs_out_starts_again_at_the_back() {
+    let front = front(1);
+    let (ann, bob) = (first_visit(&front, OPENING), first_visit(&front, OPENING + 10));
+    front.sign_out(&ann, at(OPENING + 20)).unwrap();
+
+    let ann = new_cookie(&front, Some(&ann), OPENING + 21);
+    assert_eq!(position(visit(&front, &ann, OPENING + 21)), Some(1));
+    let invitation = front.poll(&bob, at(OPENING + 22)).unwrap();
+    assert_eq!(invitation, Status::Invited { until: at(OPENING + 202) });
+}
+
+#[test]
+fn a_made_up_cookie_is_no_better_the_second_time() {
+    let front = front(1);
+    let cookie = "00000000000000000000000000000001";
+    for seconds in [OPENING, OPENING + 1] {
+        assert_ne!(new_cookie(&front, Some(cookie), seconds), cookie);
+    }
+    assert_eq!(front.poll(cookie, at(OPENING + 2)).unwrap(), Status::Unknown);
+    assert_eq!(front.counts(at(OPENING + 2)).unwrap(), counts(0, 0, 0));
+}
+
+#[test]
 fn a_made_up_cookie_is_replaced() {
     let front = front(1);
     for cookie in ["", "not hex", "00000000000000000000000000000001", &"f".repeat(33)] {
@@ -138,6 +203,26 @@ fn the_least_and_the_greatest_settings_are_accepted() {
         let cookie = new_cookie(&front, None, OPENING);
         assert!(matches!(visit(&front, &cookie, OPENING), Status::Inside { .. }));
     }
+}
+
+#[test]
+fn requests_that_bring_one_cookie_back_at_once_share_one_seat() {
+    let front = front(10_000);
+    let cookies: Vec<String> = (0..5000).map(|_| new_cookie(&front, None, OPENING)).collect();
+    let start = Barrier::new(8);
+    let bring_all_back = || {
+        start.wait();
+        for cookie in &cookies {
+            assert_eq!(visit(&front, cookie, OPENING), Status::Inside { until: at(OPENING + 900) });
+        }
+    };
+
+    thread::scope(|scope| {
+        for _ in 0..8 {
+            scope.spawn(bring_all_back);
+        }
+    });
+    assert_eq!(front.counts(at(OPENING)).unwrap(), counts(0, 0, 5000));
 }
 
 #[test]

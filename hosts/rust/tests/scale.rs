@@ -1,3 +1,4 @@
+use front::{Front, Reply};
 use std::time::{Duration, Instant, SystemTime};
 use stet_waiting_room::{Counts, Room, Settings, Status};
 
@@ -41,4 +42,22 @@ fn a_million_visitors_each_get_their_own_position_and_are_forgotten_when_they_go
 
     let counts = timed("all run out of time at once", || room.counts(at(600)).unwrap());
     assert_eq!(counts, Counts { waiting: 0, invited: 0, inside: 0 });
+}
+
+#[test]
+fn a_million_requests_with_no_cookie_do_not_push_out_a_real_one() {
+    let at = |seconds| SystemTime::UNIX_EPOCH + Duration::from_secs(seconds);
+    let front = Front::new(&Settings::with_defaults(1, at(0)), at(0)).unwrap();
+    let new_cookie = |seconds| match front.visit(None, at(seconds)).unwrap() {
+        Reply::SendBack { set_cookie } => set_cookie,
+        other => panic!("unexpected {other:?}"),
+    };
+
+    let ann = new_cookie(0);
+    timed("all get a cookie", || (0..VISITORS).for_each(|_| drop(new_cookie(1))));
+    let reply = front.visit(Some(&ann), at(120)).unwrap();
+    assert_eq!(reply, Reply::Status(Status::Inside { until: at(1020) }));
+
+    timed("all of those cookies lapse at once", || new_cookie(122));
+    assert_eq!(front.counts(at(122)).unwrap(), Counts { waiting: 0, invited: 0, inside: 1 });
 }
