@@ -1,11 +1,7 @@
 # Notes
 
 ## Open questions about the spec
-- **How are no-shows "allowed for"?** Inviting extra people would break the capacity rule, so nothing is overbooked. An unused invitation lapses and goes to the next in line, and the estimated wait discounts people who give up.
-- **Is a visitor who keeps polling, but never accepts an invitation, "still present"?** Taken as no: the invitation lapses at the time that they were told, or they could hold a seat forever.
-- **What ends a session whose departure is never reported,** as when a tab is closed? Taken as a spell with no requests (`session_idle`). A session that stays busy has no time limit, so a forgotten tab that keeps polling from inside holds its seat forever. The alternative is a longest session, which could cut someone off in the middle of a form.
-- **Must the line survive a restart or an outage of the server?** Taken as no. It lives in memory, and an outage counts as everyone's absence, unless the server pauses the clock that it gives the room. With the default settings, one of 75 s costs a few places, one of 90 s about a quarter of them, and one of over 2 minutes all. The alternative is to save the room, and to add a call that excuses an outage.
-- **Should the room doubt its clock?** Taken as no, since it can't tell a leap from a quiet spell. One call that's dated a day ahead empties the line and opens the doors, and then no abandoned seat is freed for a day. The alternative is to refuse a leap over some limit, which needs the server to call on a timer.
+- **Are two tabs that open together one visitor?** Taken as no, if neither has a cookie that works. Each is given its own, and if both come back, the browser keeps only the later one, and may wait behind the place or session that it lost. A reload is safe, since it discards the first reply. Nothing anonymous tells those tabs from two people. The alternative is to give each new cookie its own name, so that the browser keeps both and the server can choose the earlier.
 
 ## Rules that must always hold
 1. **The portal is never overfull.** Active sessions and open invitations together never exceed capacity.
@@ -21,11 +17,20 @@
 11. **Reloading never leaves me waiting behind myself,** even before the first reply has come.
 
 ## Other rules that a user would notice
+The owner has settled these five:
+- Nothing is overbooked. No-shows are allowed for by passing a lapsed invitation to the next in line, and by discounting those who give up in the estimated wait.
+- An unused invitation lapses, however its visitor polls.
+- A session ends by sign-out or by idleness, and has no longest length. For a visitor who is inside, a poll counts as activity.
+- The room trusts the clock that it's given.
+- The room lives in memory, and an outage counts as absence.
+
+And also:
+- A new cookie works for one arrival. After a sign-out or a lapse, it counts as no cookie.
+- A poll or a sign-out with a cookie that hasn't yet come back to the portal neither uses it up nor gives it more time.
 - The count of people ahead includes those who are briefly away, and leaves out those who are already invited.
 - If my turn comes while I'm away, the seat waits for as long as my place would have.
-- Polling or reloading doesn't prolong an invitation. For a visitor who is inside, a poll counts as activity.
 - A deadline is never brought forward, so a session lasts at least until its invitation would have lapsed. That includes an invitation that's first found by `enter`.
-- A call at the exact moment of a deadline is in time. An arrival at the exact moment of opening is late.
+- A call at the exact moment of a deadline is in time, as is a new cookie that comes back then. An arrival at the exact moment of opening is late.
 - Early visitors have to keep polling too, or they miss the shuffle.
 - Someone who departs, runs out of time or lets an invitation lapse starts again at the back.
 - A visitor is told to poll again after about a quarter of their estimated wait. Before opening it's about `longest_poll`, so the first invitations can take that long to be seen.

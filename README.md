@@ -57,7 +57,7 @@ fn main() -> Result<(), CallError> {
 | `shortest_poll`, `longest_poll` | 2 s, 30 s | The range of `poll_after` |
 | `typical_session` | 10 min | A first guess at how long a seat is held, from which the estimates learn. Include `session_idle` for those who don't sign out |
 
-With a million in line, a call took about 2 µs and the room about 250 MB. The call that opened the doors took 0.25 s, and one that dropped the whole million took 0.8 s.
+With a million in line, a call took about 2 µs and the room about 250 MB. The call that opened the doors took 0.25 s, and one that dropped the whole million took 0.8 s. In the Rust caller, a million cookies that hadn't come back took about 100 MB.
 
 ### A first request
 **Don't call `arrive` until the visitor's cookie has come back.** Otherwise a health check takes a seat, and someone who reloads before the first reply waits behind themselves. The Rust caller does the following, and your own should too.
@@ -67,6 +67,11 @@ With a million in line, a call took about 2 µs and the room about 250 MB. The c
 4. Any other cookie that the room doesn't know counts as no cookie, so a browser can't choose its id. Ask `Room::knows` before you pass one on, since it changes nothing, and any other call can shift the estimates a little.
 
 **A browser that refuses cookies** would be sent round forever, and your HTTP handler has to stop that, even with the Rust caller. Add a mark to the redirect's URL, such as `?sent_back=1`. If a marked request would be sent back again, set the cookie but don't redirect. Show a page that says that the portal needs cookies, with a link to try again, which also serves someone who followed a saved link or came back late. Don't put the id in the URL instead, since whoever sees it can use the place.
+
+### Restarts and outages
+The room lives in memory, so a restart loses every place and session. If it keeps running but can't be reached, the outage counts as everyone's absence.
+
+An outage costs no places if it's at most `max_absence` less twice `longest_poll`, which is **60 s** by default. That allows for one gap between polls on each side of it, so have the page retry a failed poll within `longest_poll`. With the defaults, one of 75 s costs a few places, one of 90 s about a quarter of them, and one of 2 minutes all. Invitations and sessions run down during an outage too.
 
 ## What's proved
 These hold for any settings, calls and times. [room/rules.stet](room/rules.stet) has the exact terms.
@@ -78,7 +83,7 @@ These hold for any settings, calls and times. [room/rules.stet](room/rules.stet)
 - Only a visitor's own `arrive` gives them a place, and only their own `enter` begins their session. An `enter` with an open invitation always does.
 - A place lasts exactly `max_absence` from its visitor's last call. An invitation lasts exactly `invitation_time` from the first reply that tells of it, however they poll. A session lasts `session_idle` from their last call, or until its invitation would have lapsed if that's later. Nobody else's call changes those times.
 - `poll_after` is between `shortest_poll` and `longest_poll`. It aims at a quarter of the estimated wait, or at `longest_poll` if that's less or the doors are shut. It's at most a quarter under that aim, and only over it to reach `shortest_poll`.
-- After every call, nobody whose time has run out holds a place or a seat, and once the doors are open nobody waits while a seat is free.
+- After every call that's told the time, nobody whose time has run out holds a place or a seat, and once the doors are open nobody waits while a seat is free.
 - No call loops forever, and no index or sum in the library's own code can panic. That doesn't cover running out of memory, or a deliberate `panic`. The library has none, and its sorted map only panics when memory runs out.
 
 ## What's only tested
@@ -89,6 +94,8 @@ These hold for any settings, calls and times. [room/rules.stet](room/rules.stet)
   - If `typical_session` is out by a factor of three, so are the estimates at opening. Half an hour later, they have recovered from a guess that was too short, but only partly from one that was too long.
   - It assumes that people give up at a steady rate after their first minute with a position. If many leave together later than that, or lose their places in an outage, the estimates are too short for a while.
   - It learns nothing before opening, so the estimates at opening assume that everyone stays, and are too long if many then leave.
-- The Rust caller, including many threads at once. Settings are checked at run time, by `Room::new`.
+- How long an outage can be before it costs places.
+- The Rust caller, including many threads at once, and all that it does with a first request. [Drawn runs](hosts/rust/tests/strangers.rs) check that lost replies, and clients that never bring a cookie back, change nobody's position, estimate or deadline.
+- That bad settings are refused, which `Room::new` checks at run time.
 
 Every part of every reply is also compared with a [slow model](tests/model.tests), which shares none of the library's logic. It uses the same formula for the estimate, so it checks the bookkeeping and not the forecast.

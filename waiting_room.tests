@@ -272,3 +272,23 @@ test "someone who polls when they're told keeps their place, even if every other
 
   expect room.poll(bob, at(time)) is :invited(_)
 }
+
+// Bob tries to poll at this interval, and none of his calls get through during the outage.
+fn keeps_place_in_outage(interval: Duration, start: Duration, length: Duration) -> Bool {
+  var room = busy_room(), time = 0s
+  while time <= start + length {
+    if time < start { _ = room.poll(bob, at(time)) }
+    time += interval
+  }
+
+  room.poll(bob, at(time)).position() == 1
+}
+
+test "an outage of a minute costs no place, and one of two minutes always does" {
+  interval = each(2s, 22.5s, 24.1s, 30s)
+  start = 1s * each(1..=60)
+  expect keeps_place_in_outage(interval, start, 1m)
+  expect not keeps_place_in_outage(interval, start, 2m)
+}
+
+test "an outage of 75 s can cost a place" { expect not keeps_place_in_outage(24.1s, 24s, 75s) }
