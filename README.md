@@ -60,9 +60,9 @@ fn main() -> Result<(), CallError> {
 With a million in line, a call took about 2 µs and the room about 250 MB. The call that opened the doors took 0.25 s, and one that dropped the whole million took 0.8 s. In the Rust caller, a million cookies that hadn't come back took about 100 MB.
 
 ### A first request
-**Don't call `arrive` until the visitor's cookie has come back.** Otherwise a health check takes a seat, and someone who reloads before the first reply waits behind themselves. The Rust caller does the following, and your own should too.
+**Don't call `arrive` until the visitor's cookie has come back.** Otherwise a health check takes a seat, and someone who reloads before the first reply waits behind themselves. The Rust caller does all of the following but the HTTP, and your own should do the same.
 1. If a request for the portal has no cookie, make up a random id, and note when you gave it. Set it as the cookie, and redirect the browser straight back (`Reply::SendBack`), with `Cache-Control: no-store`. Don't call the room, and don't serve the portal.
-2. When a request for the portal brings that id back within `max_absence`, cross it off, and call `arrive` and then `enter`. That moment settles the visitor's order, and whether they're early. Do it all under one lock, or a reload in between would be given a second id. Until then, answer a poll with `Unknown`.
+2. When a request for the portal brings that id back within `max_absence`, cross it off, and call `arrive` and then `enter`. That moment settles the visitor's order, and whether they're early. Do it all under one lock, or a reload in between would be given a second id. A poll doesn't bring an id back, so answer it with `Unknown` until the visitor has arrived.
 3. Forget the ids that don't come back in time. Don't cap their number, or a flood would push out real visitors.
 4. Any other cookie that the room doesn't know counts as no cookie, so a browser can't choose its id. Ask `Room::knows` before you pass one on, since it changes nothing, and any other call can shift the estimates a little.
 
@@ -95,7 +95,7 @@ These hold for any settings, calls and times. [room/rules.stet](room/rules.stet)
   - It assumes that people give up at a steady rate after their first minute with a position. If many leave together later than that, or lose their places in an outage, the estimates are too short for a while.
   - It learns nothing before opening, so the estimates at opening assume that everyone stays, and are too long if many then leave.
 - How long an outage can be before it costs places.
-- The Rust caller, including many threads at once, and all that it does with a first request. [Drawn runs](hosts/rust/tests/strangers.rs) check that lost replies, and clients that never bring a cookie back, change nobody's position, estimate or deadline.
+- The Rust caller, including many threads at once, and all that it does with a first request. [Drawn runs](hosts/rust/tests/strangers.rs) check that nobody's position or estimate is changed by a client that never brings a cookie back, or by a quick reload after a lost reply.
 - That bad settings are refused, which `Room::new` checks at run time.
 
 Every part of every reply is also compared with a [slow model](tests/model.tests), which shares none of the library's logic. It uses the same formula for the estimate, so it checks the bookkeeping and not the forecast.
