@@ -1,7 +1,7 @@
 # Notes
 
 ## Open questions about the spec
-- **Are two tabs that open together one visitor?** Taken as no, if neither has a cookie that works. Each is given its own, and if both come back, the browser keeps only the later one, and may wait behind the place or session that it lost. A reload is safe, since it discards the first reply. Nothing anonymous tells those tabs from two people. The alternative is to give each new cookie its own name, so that the browser keeps both and the server can choose the earlier.
+- **Has someone who never calls again after a pause given up?** Taken as no, for the estimates. They may have left because of the pause, from which the estimates are to learn nothing, and a long one would otherwise make them too hopeful. The cost is that those who really gave up just before it aren't counted either.
 
 ## Rules that must always hold
 1. **The portal is never overfull.** Active sessions and open invitations together never exceed capacity.
@@ -10,29 +10,38 @@
 4. **Once the doors open, the number of people ahead of me never rises.**
 5. **Nobody who came after me passes me** while I still hold my place, unless we both came before opening.
 6. **Coming earlier before opening gains nothing.** Everyone who is there at opening has the same chance.
-7. **I'm never kept waiting while a seat is free,** and nobody gets in before opening.
-8. **My place, invitation or session lasts as long as the settings say,** and nobody else's call changes that.
+7. **I'm never kept waiting while a seat is free,** unless the room is paused, and nobody gets in before opening.
+8. **My place, invitation or session lasts as long as the settings say,** and nobody else's call changes that. A pause stops that time, and on resuming I have what I had left, or `max_absence` if that's more.
 9. **Only my own `arrive` gives me a place, and only my own `enter` begins my session.**
 10. **A client that never brings a cookie back never holds a place or a seat,** and changes nobody else's position or wait.
 11. **Reloading never leaves me waiting behind myself,** even before the first reply has come.
+12. **However long a pause lasts, it costs me nothing,** and lets nobody pass me. During it nothing lapses, nobody is given a seat and no session begins.
+13. **The estimates learn nothing from a pause.** When it ends, each position has the estimate that it had when it began.
+14. **A restored room answers every call exactly as the saved one would have,** had it been paused when it was saved. Saving changes nothing.
+15. **Whatever bytes are given to restore, they're refused, or give a room that keeps every rule.**
+16. **A crash while saving leaves the last good save usable,** and only its owner can read it.
+
+Whatever happened after a save is lost, so in a restored room these rules hold from the save, and not from what a visitor was told after it.
 
 ## Other rules that a user would notice
-The owner has settled these five:
+The owner has settled these:
 - Nothing is overbooked. No-shows are allowed for by passing a lapsed invitation to the next in line, and by discounting those who give up in the estimated wait.
 - An unused invitation lapses, however its visitor polls.
-- A session ends by sign-out or by idleness, and has no longest length. For a visitor who is inside, a poll counts as activity.
+- A session ends by sign-out or by idleness, and has no longest length. For a visitor who is inside, a poll counts as activity, except in a pause.
 - The room trusts the clock that it's given.
-- The room lives in memory, and an outage counts as absence.
+- An outage counts as absence unless the room is paused, and a restart keeps only what was saved.
+- Two tabs that open together with no working cookie are two visitors.
 
 And also:
 - A new cookie works for one arrival. After a sign-out or a lapse, it counts as no cookie.
-- A poll or a sign-out with a cookie that hasn't yet come back to the portal neither uses it up nor gives it more time.
+- A poll or a sign-out with a cookie that hasn't yet come back to the portal neither uses it up nor gives it more time. Nor does a pause.
 - The count of people ahead includes those who are briefly away, and leaves out those who are already invited.
 - If my turn comes while I'm away, the seat waits for as long as my place would have.
 - A deadline is never brought forward, so a session lasts at least until its invitation would have lapsed. That includes an invitation that's first found by `enter`.
 - A call at the exact moment of a deadline is in time, as is a new cookie that comes back then. An arrival at the exact moment of opening is late.
-- Early visitors have to keep polling too, or they miss the shuffle.
+- Early visitors have to keep polling too, or they miss the shuffle, unless the room is paused.
+- A `Paused` reply doesn't tell of a seat. Someone whose turn had come unheard still gets their full `invitation_time`, from the first reply after the pause.
 - Someone who departs, runs out of time or lets an invitation lapse starts again at the back.
-- A visitor is told to poll again after about a quarter of their estimated wait. Before opening it's about `longest_poll`, so the first invitations can take that long to be seen.
+- A visitor is told to poll again after about a quarter of their estimated wait. Before opening and in a pause it's about `longest_poll`, so the first invitations can take that long to be seen.
 - The estimated wait can rise as well as fall.
-- Someone who leaves the line, or stops polling, only counts as giving up if they've been in it for a minute with the doors open, so a crowd that only takes a look doesn't shorten the estimates of those who stay.
+- Someone who leaves the line, or stops polling, only counts as giving up if they've been in it for a minute with the doors open and the room running, so a crowd that only takes a look doesn't shorten the estimates of those who stay.
