@@ -11,7 +11,7 @@ must only panic explicitly
 
 part room/rules, room/steps
 
-import ./room/deadlines { Deadlines }
+import ./room/deadlines { Deadline, Deadlines }
 import ./room/line { Line, ranks_differ }
 import ./room/lottery
 import ./room/pace { Pace }
@@ -36,6 +36,9 @@ pub type Status =
   | inside(until: Moment)
   // Never arrived, has departed, or ran out of time.
   | unknown
+  // Has a place or a seat, which is kept for as long as the room is paused. There's a position for
+  // someone who is in line, once the opening time has come.
+  | paused(position: Size?, poll_after: Duration)
 
 // How many visitors are at each stage.
 pub data Counts { waiting: Size, invited: Size, inside: Size }
@@ -48,6 +51,7 @@ pub type Room {
   settings: Settings,
   secret: Secret,
   now: Moment,  // The latest time that any call has given.
+  paused_at: Moment? = none,
   line: Line = Line.of([]),
   seats: Map<Visitor, Seat> = Map(),
   deadlines: Deadlines = Deadlines(),
@@ -106,7 +110,7 @@ export fn Room.arrive(edit self, visitor: Visitor, now: Moment) -> Status {
   @catch_up(now)
   if not @knows(visitor) {
     @line.join(visitor)
-    @deadlines.extend(visitor, @now, @settings.max_absence)
+    @deadlines.extend(visitor, @running_until(), @settings.max_absence)
     @fill_seats()
   }
 
@@ -173,6 +177,24 @@ export fn Room.counts(edit self, now: Moment) -> Counts {
   }
 }
 
+// Does whatever has fallen due, and then stops everyone's time until `resume`. Visitors can still
+// arrive and depart, and the opening time doesn't move. A paused room stays as it is.
+export fn Room.pause(edit self, now: Moment) {
+  @catch_up(now)
+  @paused_at = @running_until()
+}
+
+// Gives everyone the time that they had left when the pause began, or `max_absence` if that's more,
+// and fills the free seats. It takes time in proportion to the visitors, if the room was paused.
+export fn Room.resume(edit self, now: Moment) {
+  @catch_up(now)
+  paused_at = @paused_at else return
+  @deadlines = Deadlines.of(@deadlines.list().map(deadline => @after_pause(deadline, paused_at)))
+  @paused_at = none
+  @pace.skip_to(@now)
+  @fill_seats()
+}
+
 // Says whether the visitor had a place or a seat after the last call, which may since have lapsed.
 // Any call that's told the time can shift the estimates a little, and this changes nothing, so use
 // it to turn away a made-up id.
@@ -190,6 +212,19 @@ fn Room.is_open(self) -> Bool {
   @now >= @settings.opens_at
 }
 
+fn Room.is_paused(self) -> Bool { @paused_at is not none }
+
+// The time that deadlines are measured from, which stands still in a pause.
+fn Room.running_until(self) -> Moment { @paused_at else @now }
+
+fn Room.after_pause(self, deadline: Deadline, paused_at: Moment) -> Deadline {
+  time_left = max(deadline.until - paused_at, @settings.max_absence)
+
+  // The arrival moves too, or a pause would make a quick look pass for a long wait.
+  waited = max(paused_at - max(deadline.arrived_at, @settings.opens_at), 0s)
+  Deadline { visitor: deadline.visitor, until: @now + time_left, arrived_at: @now - waited }
+}
+
 fn Room.catch_up(edit self, now: Moment) {
   claim @now == max(old @now, now)
   claim every visitor: Visitor { @was_fair_to(visitor, old self) }
@@ -201,7 +236,7 @@ fn Room.catch_up(edit self, now: Moment) {
 
   // Threads that read the clock and then wait for a lock report their times out of order.
   @now = max(@now, now)
-  @drop_overdue()
+  if not @is_paused() { @drop_overdue() }
   if @is_open() and not was_open { @shuffle_line() }
   @fill_seats()
 }
@@ -240,7 +275,7 @@ fn Room.shuffle_line(edit self) {
 fn Room.fill_seats(edit self) {
   claim @wastes_no_seat() and @only_seated_the_front(old self)
 
-  if not @is_open() { return }
+  if not @is_open() or @is_paused() { return }
   while @seats.size < @settings.capacity {
     invariant @only_seated_the_front(old self)
     decreases @line.size()
@@ -260,19 +295,21 @@ fn Room.forget(edit self, visitor: Visitor, last_seen: Moment) {
     other == visitor or @seats.get(other) == (old @seats).get(other)
   }
 
-  if @deadlines.remove(visitor) is some(arrived_at) and @line.has(visitor) {
+  is_learning = not @is_paused()
+  if @deadlines.remove(visitor) is some(arrived_at) and @line.has(visitor) and is_learning {
     @pace.note_given_up(stayed: last_seen - max(arrived_at, @settings.opens_at))
   }
 
   @line.leave(visitor)
-  if @seats.swap_remove(visitor) is not none { @pace.note_seat_freed() }
+  if @seats.swap_remove(visitor) is not none and is_learning { @pace.note_seat_freed() }
 }
 
-// Renews a visitor's deadline, and returns their status.
+// Renews a visitor's deadline, unless the room is paused, and returns their status.
 fn Room.check_in(edit self, visitor: Visitor) -> Status {
   claim @backs_up(result, visitor) and @only_renewed(visitor, old self)
   claim if (old self).has_nobody_overdue() { @gave_due_time(result, visitor, old self) }
 
+  if @is_paused() { return @status_in_pause(visitor) }
   match @seats.get(visitor) {
     none => @check_in_line(visitor)
     some(:reserved) => {
@@ -298,4 +335,15 @@ fn Room.check_in_line(edit self, visitor: Visitor) -> Status {
 
   wait = @pace.wait_at(ahead + 1)
   :waiting(ahead + 1, wait, polling.delay_in_line(@settings, visitor, wait))
+}
+
+fn Room.status_in_pause(self, visitor: Visitor) -> Status {
+  if not @knows(visitor) { return :unknown }
+  position: Size? = if @is_open() and @line.ahead_of(visitor) is some(ahead) {
+    ahead + 1
+  } else {
+    none
+  }
+
+  :paused(position, polling.delay_before_opening(@settings, visitor))
 }

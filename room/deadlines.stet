@@ -3,6 +3,8 @@
 import sorted
 import ./visitor { Visitor }
 
+pub data Deadline { visitor: Visitor, until: Moment, arrived_at: Moment }
+
 pub type Deadlines {
   pub readonly until: Map<Visitor, Moment> = Map(),
   // Each value is when that visitor arrived, which costs less here than in a map of its own.
@@ -13,6 +15,24 @@ pub type Deadlines {
   claim every entry in @by_time.entries() { @until.get(entry.key.1) == entry.key.0 }
 
 pub fn Deadlines.new() -> Deadlines { Deadlines {} }
+
+// If a visitor is listed twice, the first counts.
+pub fn Deadlines.of(list: [Deadline]) -> Deadlines {
+  var deadlines = Deadlines()
+  for deadline in list {
+    Deadline { visitor, until, arrived_at } = deadline
+    if deadlines.until.has(visitor) { continue }
+    deadlines.until[visitor] = until
+    _ = deadlines.by_time.put((until, visitor), arrived_at)
+  }
+
+  deadlines
+}
+
+// Returns every deadline, earliest first.
+pub fn Deadlines.list(self) -> List<Deadline> {
+  @by_time.iter().map(((until, visitor), arrived_at) => Deadline { visitor, until, arrived_at })
+}
 
 // Keeps a visitor for at least this long. A deadline is a promise, so it never moves earlier.
 pub fn Deadlines.extend(edit self, visitor: Visitor, now: Moment, length: Duration) {

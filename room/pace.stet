@@ -47,6 +47,9 @@ pub fn Pace.pass_time(edit self, now: Moment, in_line: Size, seated: Size) {
   @waiting_seconds = @waiting_seconds * fade + seconds * F64(in_line)
 }
 
+// Leaves the time since the last call uncounted.
+pub fn Pace.skip_to(edit self, now: Moment) { @counted_until = max(@counted_until, now) }
+
 pub fn Pace.note_seat_freed(edit self) { @hold_seconds *= 1.0 - 1.0 / @seats_averaged() }
 
 // Records that someone left the line, whose last call was this long after they had a position.

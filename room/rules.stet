@@ -73,6 +73,12 @@ spec fn Room.backs_up(self, status: Status, visitor: Visitor) -> Bool {
     :inside(until) =>
       @seats.get(visitor) == some(:inside) and @deadlines.until.get(visitor) == until
     :unknown => not @line.has(visitor) and not @seats.has(visitor)
+    :paused(position, poll_after) => @is_paused()
+      and (@line.has(visitor) or @seats.has(visitor))
+      and (position is not none) == (@is_open() and @line.has(visitor))
+      and (if position is some(place) { place == @line.rank(visitor) + 1 })
+      and polling.is_about(poll_after, @settings.longest_poll, @settings)
+      and @settings.shortest_poll <= poll_after <= @settings.max_absence / 2
   }
 }
 
@@ -114,6 +120,8 @@ spec fn Room.gave_due_time(self, status: Status, visitor: Visitor, was: Room) ->
     :invited(until) => until == promised
     :inside(until) => until == max(promised, @now + @settings.session_idle)
     :unknown => not @knows(visitor)
+    :paused(_, _) => @deadlines.until.get(visitor)
+      == (was.deadlines.until.get(visitor) else (@running_until() + @settings.max_absence))
   }
 }
 

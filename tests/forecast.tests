@@ -86,6 +86,7 @@ fn SignUp.act(edit self, event: Event) {
     }
     :invited(_) => @answer_invitation(time, id)
     :inside(_) | :unknown => panic("a visitor who polled on time is neither in line nor invited")
+    :paused(_, _) => panic("nothing pauses this room")
   }
 }
 

@@ -5,10 +5,10 @@ import siphash
 import waiting_room { Counts, Room, Secret, Settings, Status, Visitor }
 import ./model_advice { Observer, poll_after }
 
-type Call = arrive | poll | enter | depart
+type Call = arrive | poll | enter | depart | pause | resume
 
 // What a status says, apart from the estimate and the time to poll.
-type Standing = early | waiting(Int) | invited(Moment) | inside(Moment) | unknown
+type Standing = early | waiting(Int) | invited(Moment) | inside(Moment) | unknown | paused(Int?)
 
 fn standing(status: Status) -> Standing {
   match status {
@@ -17,16 +17,21 @@ fn standing(status: Status) -> Standing {
     :invited(until) => :invited(until)
     :inside(until) => :inside(until)
     :unknown => :unknown
+    :paused(position, _) => :paused(position.map(place => Int(place)))
   }
 }
 
 type Person {
   visitor: Visitor,
-  arrived_at: Moment,
-  seen_at: Moment,
   until: Moment,
+  // How long they've been here while the doors were open and the room was running.
+  waited: Duration = 0s,
+  waited_when_seen: Duration = 0s,
   was_told: Bool = false,
   has_entered: Bool = false,
+  // These two only matter in a pause.
+  had_seat: Bool = false,
+  time_left: Duration = 0s,
 }
 
 // Everyone is in one list. Once the doors are open, the first `capacity` of them have the seats.
@@ -36,6 +41,7 @@ type Model {
   now: Moment,
   observer: Observer,
   people: List<Person> = [],
+  is_paused: Bool = false,
 }
 
 fn Model.new(settings: Settings, secret: Secret, now: Moment) -> Model {
@@ -43,17 +49,23 @@ fn Model.new(settings: Settings, secret: Secret, now: Moment) -> Model {
 }
 
 fn Model.seated(self) -> Int {
+  if @is_paused { return @people.count(person => person.had_seat) }
   if @now < @settings.opens_at { 0 } else { min(@people.size, @settings.capacity) }
 }
 
 fn Model.remove(edit self, index: Size, had_seat: Bool) {
   person = @people.remove(index)
-  @observer.see_leave(had_seat, person.arrived_at, person.seen_at)
+  if not @is_paused { @observer.see_leave(had_seat, person.waited_when_seen) }
 }
 
 fn Model.move_to(edit self, time: Moment) {
   if time < @now { return }
+  if not @is_paused { @run_until(time) }
+  if @now < @settings.opens_at <= time { @hold_lottery() }
+  @now = time
+}
 
+fn Model.run_until(edit self, time: Moment) {
   // A seat that comes free between calls stays empty until the next one.
   var seated = @seated()
   while @people.find_min_by(person => person.until) is some(index) and @people[index].until < time {
@@ -63,8 +75,31 @@ fn Model.move_to(edit self, time: Moment) {
   }
 
   @observer.watch_until(time, @people.size - seated, seated)
-  if @now < @settings.opens_at <= time { @hold_lottery() }
-  @now = time
+  for edit person in @people {
+    person.waited += max(time, @settings.opens_at) - max(@now, @settings.opens_at)
+  }
+}
+
+fn Model.pause(edit self) {
+  if @is_paused { return }
+  seated = @seated()
+  for index, edit person in @people {
+    person.had_seat = index < seated
+    person.time_left = person.until - @now
+  }
+
+  @is_paused = true
+}
+
+fn Model.resume(edit self) {
+  if not @is_paused { return }
+  for edit person in @people {
+    person.waited_when_seen = person.waited
+    person.until = max(@now + person.time_left, @now + @settings.max_absence)
+  }
+
+  @observer.look_away_until(@now)
+  @is_paused = false
 }
 
 // Calls out the lowest ticket that's left, until everyone has been called.
@@ -82,15 +117,23 @@ fn Model.ticket(self, visitor: Visitor) -> u64 {
 }
 
 fn Model.answer(edit self, call: Call, visitor: Visitor) -> Standing {
+  if call is :pause { @pause() }
+  if call is :resume { @resume() }
+  if call is :pause | :resume { return :unknown }
   if call is :arrive and @people.all(person => person.visitor != visitor) {
-    @people.push(Person { visitor, arrived_at: @now, seen_at: @now, until: @now })
+    @people.push(Person { visitor, until: @now })
   }
 
   index = @people.find_where(person => person.visitor == visitor) else return :unknown
-  @people[index].seen_at = @now
+  @people[index].waited_when_seen = @people[index].waited
   if call is :depart {
     @remove(index, had_seat: index < @seated())
     return :unknown
+  }
+
+  if @is_paused {
+    has_position = @now >= @settings.opens_at and index >= @seated()
+    return :paused(if has_position { index - @seated() + 1 } else { none })
   }
 
   edit person = @people[index]
@@ -116,17 +159,22 @@ fn Model.counts(self) -> Counts {
   Counts { waiting: @people.size - seated, invited: seated - inside, inside }
 }
 
-fn compare(edit room: Room, edit model: Model, call: Call, visitor: Visitor, now: Moment) {
-  status: Status = match call {
-    :arrive => room.arrive(visitor, now)
-    :poll => room.poll(visitor, now)
-    :enter => room.enter(visitor, now)
-    :depart => {
-      room.depart(visitor, now)
-      :unknown
-    }
+// A call that has no reply gives `unknown`.
+fn reply_to(edit room: Room, call: Call, visitor: Visitor, now: Moment) -> Status {
+  match call {
+    :arrive => return room.arrive(visitor, now)
+    :poll => return room.poll(visitor, now)
+    :enter => return room.enter(visitor, now)
+    :depart => room.depart(visitor, now)
+    :pause => room.pause(now)
+    :resume => room.resume(now)
   }
 
+  :unknown
+}
+
+fn compare(edit room: Room, edit model: Model, call: Call, visitor: Visitor, now: Moment) {
+  status = reply_to(edit room, call, visitor, now)
   model.move_to(now)
   expect standing(status) == model.answer(call, visitor)
   if status is :early(opens_in, delay) {
@@ -139,6 +187,7 @@ fn compare(edit room: Room, edit model: Model, call: Call, visitor: Visitor, now
     expect delay == poll_after(model.settings, visitor, wait)
   }
 
+  if status is :paused(_, delay) { expect delay == poll_after(model.settings, visitor, none) }
   expect room.knows(visitor) == model.people.any(person => person.visitor == visitor)
   expect room.counts(now) == model.counts()
 }
@@ -168,6 +217,7 @@ test "a small room agrees with the model" (
 }
 
 test "a long, crowded run agrees with the model" {
+  has_pauses = each(false, true)
   var rng = random.new(each(1..=3)), now = Moment.epoch()
   settings = Settings { capacity: 20, opens_at: now + 3m, session_idle: 4m }
   secret: Secret = [7; 16]
@@ -180,6 +230,9 @@ test "a long, crowded run agrees with the model" {
     // Like a server's ids, these use all 128 bits.
     visitor = Visitor(i128(rng.below(200)) *% 0x5851_f42d_4c95_7f2d_1405_7b7e_f767_814f)
     compare(edit room, edit model, calls[rng.below(8)], visitor, now)
+    if has_pauses and rng.below(300) == 0 {
+      compare(edit room, edit model, if rng.below(3) == 0 { :pause } else { :resume }, visitor, now)
+    }
   }
 }
 

@@ -30,10 +30,12 @@ pub fn Observer.watch_until(edit self, time: Moment, in_line: Int, seated: Int) 
   @watched_until = time
 }
 
-pub fn Observer.see_leave(edit self, had_seat: Bool, arrived_at: Moment, seen_at: Moment) {
+pub fn Observer.look_away_until(edit self, time: Moment) { @watched_until = time }
+
+pub fn Observer.see_leave(edit self, had_seat: Bool, waited: Duration) {
   if had_seat {
     @seat_time -= @seat_time / latest_seats(@settings)
-  } else if seen_at - arrived_at >= 1m and seen_at - @settings.opens_at >= 1m {
+  } else if waited >= 1m {
     @quitters += 1.0
   }
 }

@@ -77,7 +77,9 @@ impl Rush {
                 poll_after
             }
             Status::Invited { .. } => return self.answer_invitation(id, now),
-            Status::Inside { .. } | Status::Unknown => panic!("visitor {id} is {status:?}"),
+            Status::Inside { .. } | Status::Unknown | Status::Paused { .. } => {
+                panic!("visitor {id} is {status:?}")
+            }
         };
 
         let offline = if self.dice.percent(3) { MINUTE } else { Duration::ZERO };
