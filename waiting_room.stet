@@ -52,6 +52,7 @@ pub type Room {
   secret: Secret,
   now: Moment,  // The latest time that any call has given.
   paused_at: Moment? = none,
+  resumed_at: Moment? = none,  // When the latest pause ended.
   line: Line = Line.of([]),
   seats: Map<Visitor, Seat> = Map(),
   deadlines: Deadlines = Deadlines(),
@@ -191,6 +192,7 @@ export fn Room.resume(edit self, now: Moment) {
   paused_at = @paused_at else return
   @deadlines = Deadlines.of(@deadlines.list().map(deadline => @after_pause(deadline, paused_at)))
   @paused_at = none
+  @resumed_at = @now
   @pace.skip_to(@now)
   @fill_seats()
 }
@@ -251,7 +253,10 @@ fn Room.drop_overdue(edit self) {
 
     @pace.pass_time(deadline, @line.size(), @seats.size)
     proof ranks_differ(@line)
-    @forget(visitor, last_seen: deadline - @settings.max_absence)
+
+    // Someone whose time still runs from a pause's end may have left because of the pause.
+    renewed_at = deadline - @settings.max_absence
+    @forget(visitor, last_seen: if @resumed_at == renewed_at { none } else { renewed_at })
   }
 
   @pace.pass_time(@now, @line.size(), @seats.size)
@@ -286,8 +291,8 @@ fn Room.fill_seats(edit self) {
   }
 }
 
-// `last_seen` only matters for a visitor who is in line.
-fn Room.forget(edit self, visitor: Visitor, last_seen: Moment) {
+// `last_seen` only matters for a visitor who is in line. With none, they don't count as giving up.
+fn Room.forget(edit self, visitor: Visitor, last_seen: Moment?) {
   claim @now == old @now and not @knows(visitor)
   claim @line.is_without(visitor, old @line)
     and @deadlines.matches_apart_from(visitor, old @deadlines)
@@ -295,13 +300,16 @@ fn Room.forget(edit self, visitor: Visitor, last_seen: Moment) {
     other == visitor or @seats.get(other) == (old @seats).get(other)
   }
 
-  is_learning = not @is_paused()
-  if @deadlines.remove(visitor) is some(arrived_at) and @line.has(visitor) and is_learning {
-    @pace.note_given_up(stayed: last_seen - max(arrived_at, @settings.opens_at))
-  }
-
+  arrived_at = @deadlines.remove(visitor)
+  had_seat = @seats.swap_remove(visitor) is not none
   @line.leave(visitor)
-  if @seats.swap_remove(visitor) is not none and is_learning { @pace.note_seat_freed() }
+
+  if @is_paused() { return }
+  if had_seat {
+    @pace.note_seat_freed()
+  } else if arrived_at is some(first) and last_seen is some(last) {
+    @pace.note_given_up(stayed: last - max(first, @settings.opens_at))
+  }
 }
 
 // Renews a visitor's deadline, unless the room is paused, and returns their status.

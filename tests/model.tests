@@ -42,6 +42,7 @@ type Model {
   observer: Observer,
   people: List<Person> = [],
   is_paused: Bool = false,
+  resumed_at: Moment? = none,
 }
 
 fn Model.new(settings: Settings, secret: Secret, now: Moment) -> Model {
@@ -94,12 +95,13 @@ fn Model.pause(edit self) {
 fn Model.resume(edit self) {
   if not @is_paused { return }
   for edit person in @people {
-    person.waited_when_seen = person.waited
+    person.waited_when_seen = 0s
     person.until = max(@now + person.time_left, @now + @settings.max_absence)
   }
 
   @observer.look_away_until(@now)
   @is_paused = false
+  @resumed_at = @now
 }
 
 // Calls out the lowest ticket that's left, until everyone has been called.
@@ -125,7 +127,12 @@ fn Model.answer(edit self, call: Call, visitor: Visitor) -> Standing {
   }
 
   index = @people.find_where(person => person.visitor == visitor) else return :unknown
-  @people[index].waited_when_seen = @people[index].waited
+
+  // A poll at the very moment of resuming gains no time, so it isn't taken as coming back.
+  if call is :depart or @resumed_at != @now {
+    @people[index].waited_when_seen = @people[index].waited
+  }
+
   if call is :depart {
     @remove(index, had_seat: index < @seated())
     return :unknown

@@ -93,3 +93,31 @@ test "an opening in a pause has the same shuffle, and later arrivals go behind" 
     expect room.poll(visitor, at(100s)) == unpaused.poll(visitor, at(100s))
   }
 }
+
+// Bob waits from 0 until the room is paused, and either departs at `leaves` from the pause's end or
+// never calls again. Returns the estimate of Cat, who was behind him, once he's gone.
+fn estimate_after(before: Duration, length: Duration, leaves: Duration?) -> Duration {
+  var room = full_room()
+  for visitor in [bob, cat] { _ = room.arrive(visitor, at(0s)) }
+  _ = room.poll(bob, at(before))
+  room.pause(at(before))
+  end = at(before + length)
+  if leaves is some(time) and time < 0s { room.depart(bob, end + time) }
+  room.resume(end)
+  if leaves is some(time) and time >= 0s { room.depart(bob, end + time) }
+  _ = room.poll(cat, end + 1m)
+  :waiting(1, wait, _) = room.poll(cat, end + 121s) else panic("Cat is next")
+  wait
+}
+
+// If nobody has given up, the estimate is 600 s and 1/22 of the time that Ann has been inside.
+test "the time in a pause doesn't turn a quick look into giving up" {
+  length = each(1s, 1h)
+  expect estimate_after(30s, length, leaves: 30s - 1us) == 607s
+  expect estimate_after(30s, length, leaves: 30s) < 580s
+}
+
+test "someone who leaves in a pause, or never comes back from it, hasn't given up" {
+  expect estimate_after(90s, 1h, leaves: each(some(-1s), none)) == 610s
+  expect estimate_after(90s, 1h, leaves: 0s) < 580s
+}
