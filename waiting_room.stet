@@ -9,16 +9,19 @@ pub module
 // A panic would close the handle, and lose everyone's place.
 must only panic explicitly
 
-part room/rules, room/steps
+part room/rules, room/snapshot, room/steps
 
+import bytes { Bytes }
 import ./room/deadlines { Deadline, Deadlines }
+import ./room/envelope
 import ./room/line { Line, ranks_differ }
 import ./room/lottery
-import ./room/pace { Pace }
+import ./room/pace { Learned, Pace }
 import ./room/polling
 import ./room/settings
 import ./room/visitor
 
+pub type BadSave = envelope.BadSave
 pub type Secret = lottery.Secret
 pub type Settings = settings.Settings
 pub type Visitor = visitor.Visitor
@@ -195,6 +198,20 @@ export fn Room.resume(edit self, now: Moment) {
   @resumed_at = @now
   @pace.skip_to(@now)
   @fill_seats()
+}
+
+// Returns the bytes that `restore` needs. They hold the secret and every id, so keep them private.
+// It takes time in proportion to the visitors.
+export fn Room.save(self, now: Moment) -> List<u8> {
+  envelope.seal(bytes.encode(@snapshot(saved_at: now)))
+}
+
+// Returns the room that was saved, as it would have been if it had been paused then.
+export fn Room.restore(save: [u8]) -> Room fails BadSave {
+  snapshot = bytes.try_decode<Snapshot>(envelope.open(save)) else fail BadSave.damaged
+  var room = snapshot.to_room() else fail BadSave.damaged
+  room.pause(snapshot.saved_at)
+  room
 }
 
 // Says whether the visitor had a place or a seat after the last call, which may since have lapsed.

@@ -23,6 +23,9 @@ pub type Pace {
   waiting_seconds: F64 = 0.0,
 }
 
+// The part of a Pace that the settings and the time don't give.
+pub data Learned { hold_seconds: F64, given_up: F64, waiting_seconds: F64 }
+
 // It only starts to learn at opening, since a countdown says nothing of people's patience in line.
 pub fn Pace.new(settings: Settings, now: Moment) -> Pace {
   Pace {
@@ -30,6 +33,18 @@ pub fn Pace.new(settings: Settings, now: Moment) -> Pace {
     counted_until: max(now, settings.opens_at),
     hold_seconds: settings.typical_session.float_seconds(),
   }
+}
+
+pub fn Pace.learned(self) -> Learned {
+  Learned { hold_seconds: @hold_seconds, given_up: @given_up, waiting_seconds: @waiting_seconds }
+}
+
+// Returns none if an amount is negative or isn't finite, since no estimate could be made from it.
+pub fn Pace.from_learned(learned: Learned, settings: Settings, now: Moment) -> Pace? {
+  Learned { hold_seconds, given_up, waiting_seconds } = learned
+  amounts = [hold_seconds, given_up, waiting_seconds]
+  if not amounts.all(amount => amount.is_finite() and amount >= 0.0) { return none }
+  Pace { ..Pace(settings, now), hold_seconds, given_up, waiting_seconds }
 }
 
 // Records that this many were in line, and this many held seats, from the last call until now.

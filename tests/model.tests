@@ -5,7 +5,7 @@ import siphash
 import waiting_room { Counts, Room, Secret, Settings, Status, Visitor }
 import ./model_advice { Observer, poll_after }
 
-type Call = arrive | poll | enter | depart | pause | resume
+type Call = arrive | poll | enter | depart | pause | resume | restart
 
 // What a status says, apart from the estimate and the time to poll.
 type Standing = early | waiting(Int) | invited(Moment) | inside(Moment) | unknown | paused(Int?)
@@ -119,9 +119,9 @@ fn Model.ticket(self, visitor: Visitor) -> u64 {
 }
 
 fn Model.answer(edit self, call: Call, visitor: Visitor) -> Standing {
-  if call is :pause { @pause() }
+  if call is :pause | :restart { @pause() }
   if call is :resume { @resume() }
-  if call is :pause | :resume { return :unknown }
+  if call is :pause | :resume | :restart { return :unknown }
   if call is :arrive and @people.all(person => person.visitor != visitor) {
     @people.push(Person { visitor, until: @now })
   }
@@ -175,6 +175,7 @@ fn reply_to(edit room: Room, call: Call, visitor: Visitor, now: Moment) -> Statu
     :depart => room.depart(visitor, now)
     :pause => room.pause(now)
     :resume => room.resume(now)
+    :restart => room = Room.restore(room.save(now))
   }
 
   :unknown
@@ -230,6 +231,7 @@ test "a long, crowded run agrees with the model" {
   secret: Secret = [7; 16]
   var room = Room(settings, secret, now), model = Model(settings, secret, now)
   calls: [Call; 8] = [:arrive, :arrive, :arrive, :poll, :poll, :enter, :enter, :depart]
+  server_calls: [Call; 5] = [:pause, :restart, :resume, :resume, :resume]
   for _ in 0..10_000 {
     // An occasional lull makes most of the line run out of time at once.
     now += if rng.below(2000) == 0 { 110s } else { 100ms * rng.below(4) }
@@ -238,7 +240,7 @@ test "a long, crowded run agrees with the model" {
     visitor = Visitor(i128(rng.below(200)) *% 0x5851_f42d_4c95_7f2d_1405_7b7e_f767_814f)
     compare(edit room, edit model, calls[rng.below(8)], visitor, now)
     if has_pauses and rng.below(300) == 0 {
-      compare(edit room, edit model, if rng.below(3) == 0 { :pause } else { :resume }, visitor, now)
+      compare(edit room, edit model, server_calls[rng.below(5)], visitor, now)
     }
   }
 }

@@ -1,0 +1,65 @@
+import waiting_room { Room, Visitor }
+import ./helpers { at, bob, cat, empty_room, full_room }
+
+test "a restored room has the estimates that were learned before the save" {
+  var room = full_room()
+  _ = room.arrive(bob, at(0s))
+  expect room.poll(bob, at(60s)) is :waiting(1, wait, _) and wait == 603s
+  var restored = Room.restore(room.save(at(60s)))
+  restored.resume(at(3660s))
+  expect restored.poll(bob, at(3660s)) is :waiting(1, wait, _) and wait == 603s
+}
+
+// Ann is inside. Bob's place lasts until 130 s, and Cat's until 131 s.
+fn room_with_a_line() -> Room {
+  var room = full_room()
+  _ = room.arrive(bob, at(10s))
+  _ = room.arrive(cat, at(11s))
+  room
+}
+
+test "a save keeps those who had time left, and gives them no more in the running room" {
+  var room = room_with_a_line()
+  var restored = Room.restore(room.save(at(131s)))
+  restored.resume(at(5000s))
+  expect restored.poll(bob, at(5001s)) is :unknown
+  expect restored.poll(cat, at(5001s)) is :waiting(1, _, _)
+  expect room.poll(cat, at(132s)) is :unknown
+}
+
+test "a room that was saved before opening has the same shuffle" {
+  var room = empty_room(opens: 100s)
+  five = List.filled_by(5, id => Visitor(id + 10))
+  fay = Visitor(6)
+  for visitor in five { _ = room.arrive(visitor, at(50s)) }
+  var restored = Room.restore(room.save(at(60s)))
+  expect restored.poll(five[0], at(70s)) is :paused(none, _)
+  expect restored.arrive(fay, at(200s)) is :paused(some(6), _)
+  restored.resume(at(300s))
+
+  var positions = List<Size>()
+  for visitor in five {
+    status = restored.poll(visitor, at(300s))
+    if room.poll(visitor, at(100s)) is :waiting(position, _, _) {
+      expect status is :waiting(same, _, _) and same == position
+      positions.push(position)
+    } else {
+      expect status == :invited(at(480s))
+    }
+  }
+
+  expect positions.sorted() == [1, 2, 3, 4]
+  expect restored.poll(fay, at(300s)) is :waiting(5, _, _)
+}
+
+test "a save that's cut short, lengthened or has any bit flipped is refused" {
+  save = room_with_a_line().save(at(131s))
+  _ = Room.restore(save)
+  for size in 0..save.size { expect Room.restore(save[..size]) fails _ }
+  for byte in 0..256 { expect Room.restore(save + [u8(byte)]) fails :damaged }
+  for bit in 0..8 * save.size {
+    var flipped = copy save
+    flipped[bit / 8] ^= u8(1) << (bit % 8)
+    expect Room.restore(flipped) fails _
+  }
+}
