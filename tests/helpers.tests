@@ -1,4 +1,4 @@
-// What the tests of pausing and of saving share.
+// What several of the tests share.
 
 import waiting_room { Counts, Room, Settings, Status, Visitor }
 
@@ -22,4 +22,21 @@ pub fn full_room() -> Room {
 
 pub fn counts(waiting: Size, invited: Size, inside: Size) -> Counts {
   Counts { waiting, invited, inside }
+}
+
+pub type Call = arrive | poll | enter | depart | pause | resume | restart
+
+// A call that has no reply gives `unknown`.
+pub fn reply_to(edit room: Room, call: Call, visitor: Visitor, now: Moment) -> Status {
+  match call {
+    :arrive => return room.arrive(visitor, now)
+    :poll => return room.poll(visitor, now)
+    :enter => return room.enter(visitor, now)
+    :depart => room.depart(visitor, now)
+    :pause => room.pause(now)
+    :resume => room.resume(now)
+    :restart => room = Room.restore(room.save(now))
+  }
+
+  :unknown
 }

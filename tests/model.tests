@@ -3,9 +3,8 @@
 import random
 import siphash
 import waiting_room { Counts, Room, Secret, Settings, Status, Visitor }
+import ./helpers { Call, reply_to }
 import ./model_advice { Observer, poll_after }
-
-type Call = arrive | poll | enter | depart | pause | resume | restart
 
 // What a status says, apart from the estimate and the time to poll.
 type Standing = early | waiting(Int) | invited(Moment) | inside(Moment) | unknown | paused(Int?)
@@ -164,21 +163,6 @@ fn Model.counts(self) -> Counts {
   seated = @seated()
   inside = @people.count(person => person.has_entered)
   Counts { waiting: @people.size - seated, invited: seated - inside, inside }
-}
-
-// A call that has no reply gives `unknown`.
-fn reply_to(edit room: Room, call: Call, visitor: Visitor, now: Moment) -> Status {
-  match call {
-    :arrive => return room.arrive(visitor, now)
-    :poll => return room.poll(visitor, now)
-    :enter => return room.enter(visitor, now)
-    :depart => room.depart(visitor, now)
-    :pause => room.pause(now)
-    :resume => room.resume(now)
-    :restart => room = Room.restore(room.save(now))
-  }
-
-  :unknown
 }
 
 fn compare(edit room: Room, edit model: Model, call: Call, visitor: Visitor, now: Moment) {

@@ -1,5 +1,6 @@
+import codec
 import waiting_room { Room, Visitor }
-import ./helpers { at, bob, cat, empty_room, full_room }
+import ./helpers { at, bob, cat, counts, empty_room, full_room }
 
 test "a restored room has the estimates that were learned before the save" {
   var room = full_room()
@@ -62,4 +63,20 @@ test "a save that's cut short, lengthened or has any bit flipped is refused" {
     flipped[bit / 8] ^= u8(1) << (bit % 8)
     expect Room.restore(flipped) fails _
   }
+}
+
+// Another process saved `room_with_a_line` at 131 s. Later versions have to restore this too.
+test "a save in format 1 is restored" {
+  hex = [
+    "77616974696e6720726f6f6d2073617665018afc016d0f0e1331141a4e214e46b232b7d1c83af262",
+    "0203500707070707070707070707070707070788942b8a903b9391a5cfb137bc29e46fed001b80c3",
+    "c9011b0095ba0a011b00e9a4351b000e27071a80841e1b0046c3231bc0e6ce07e0e01ac0d8a76201",
+    "c0242c83464b50501082e2000000000000f03fe20000000000c48240e20000000000000000a30362",
+    "8bfa9b71ba1a8096981b80a4bf07021ac0d8a71bc0e6ce0703001b00e9a435018837b0f33f6ad9ce",
+  ].join("")
+  var room = Room.restore(codec.from_hex(hex) else panic("it's all hex"))
+  room.resume(at(5000s))
+  expect room.poll(cat, at(5000s)) is :waiting(1, wait, _) and wait == 606s
+  expect room.counts(at(5769s)) == counts(0, 0, 1)
+  expect room.counts(at(5770s)) == counts(0, 0, 0)
 }

@@ -1,0 +1,82 @@
+// Takes a crowded room through pauses and restarts, and looks for any harm that they did.
+
+import random
+import waiting_room { Room, Settings, Status, Visitor }
+import ./helpers { Call, at, counts, empty_room, reply_to }
+
+const visitor_calls: [Call; 8] = [:arrive, :arrive, :arrive, :poll, :poll, :enter, :enter, :depart]
+
+type Step { call: Call, visitor: Visitor, time: Duration }
+
+// Forty visitors make these calls, about 1.5 s apart.
+fn drawn_steps(edit rng: random.Rng, start: Duration, count: Size) -> List<Step> {
+  var time = start, steps = List<Step>()
+  for _ in 0..count {
+    time += 1ms * rng.below(3000)
+    visitor = Visitor(i128(rng.below(40)) *% 0x5851_f42d_4c95_7f2d_1405_7b7e_f767_814f)
+    steps.push(Step { call: visitor_calls[rng.below(8)], visitor, time })
+  }
+
+  steps
+}
+
+fn crowded_room(opens: Duration) -> Room {
+  Room(Settings { capacity: 5, opens_at: at(opens), session_idle: 4m }, [7; 16], at(0s))
+}
+
+// Unlike the model, this allows the estimates no rounding.
+test "a restored room answers exactly as one that was paused when it was saved" {
+  var rng = random.new(each(1..=10)), restarted = crowded_room(5m), paused = crowded_room(5m)
+  server_calls: [Call; 5] = [:restart, :pause, :resume, :resume, :resume]
+  for step in drawn_steps(edit rng, 0s, 2000) {
+    call = if rng.below(10) == 0 { server_calls[rng.below(5)] } else { step.call }
+
+    // The clock sometimes steps back.
+    now = at(step.time - 1s * rng.below(3))
+    expect reply_to(edit restarted, call, step.visitor, now)
+      == reply_to(edit paused, if call is :restart { :pause } else { call }, step.visitor, now)
+    expect restarted.counts(now) == paused.counts(now)
+  }
+}
+
+fn moved_back(status: Status, time: Duration) -> Status {
+  match status {
+    :invited(until) => :invited(until - time)
+    :inside(until) => :inside(until - time)
+    else => status
+  }
+}
+
+test "neither the length of a pause nor the polls in it change any later reply" {
+  var rng = random.new(each(1..=10)), short = crowded_room(0s)
+  before = drawn_steps(edit rng, 0s, 300)
+  for step in before {
+    _ = reply_to(edit short, step.call, step.visitor, at(step.time))
+  }
+
+  start = before[299].time
+  short.pause(at(start))
+
+  var long = copy short
+  length = each(1s, 3m, 1000h)
+  for step in before[280..] { _ = long.enter(step.visitor, at(start + length / 2)) }
+  short.resume(at(start))
+  long.resume(at(start + length))
+  for step in drawn_steps(edit rng, start, 300) {
+    expect moved_back(reply_to(edit long, step.call, step.visitor, at(step.time + length)), length)
+      == reply_to(edit short, step.call, step.visitor, at(step.time))
+  }
+}
+
+test "an outage costs none of 3,000 visitors their place, their seat or their estimate" {
+  var room = empty_room(200, opens: 1m)
+  crowd = List.filled_by(3000, id => Visitor(id))
+  for visitor in crowd { _ = room.arrive(visitor, at(0s)) }
+  before = crowd.map(visitor => room.enter(visitor, at(2m)))
+
+  _ = reply_to(edit room, each(Call.pause, Call.restart), crowd[0], at(2m))
+  length = each(3m, 24h)
+  room.resume(at(2m + length))
+  expect room.counts(at(2m + length)) == counts(2800, 0, 200)
+  expect crowd.map(visitor => moved_back(room.poll(visitor, at(2m + length)), length)) == before
+}
