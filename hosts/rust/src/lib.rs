@@ -79,6 +79,15 @@ impl Front {
         Ok(self.state().room.counts(now)?)
     }
 
+    /// Stops everyone's time, and closes the portal. A new cookie's time to come back keeps running.
+    pub fn pause(&self, now: SystemTime) -> Result<()> {
+        Ok(self.state().room.pause(now)?)
+    }
+
+    pub fn resume(&self, now: SystemTime) -> Result<()> {
+        Ok(self.state().room.resume(now)?)
+    }
+
     fn state(&self) -> MutexGuard<'_, State> {
         self.state.lock().expect("nothing panics while it holds the lock")
     }

@@ -149,6 +149,22 @@ fn someone_who_signs_out_starts_again_at_the_back() {
 }
 
 #[test]
+fn a_pause_keeps_places_and_sessions_but_gives_a_new_cookie_no_more_time() {
+    let front = front(1);
+    let [ann, bob] = [0; 2].map(|_| first_visit(&front, OPENING));
+    let [cat, dan] = [0; 2].map(|_| new_cookie(&front, None, OPENING));
+    front.pause(at(OPENING + 10)).unwrap();
+    assert!(matches!(visit(&front, &ann, OPENING + 20), Status::Paused { position: None, .. }));
+    assert!(matches!(visit(&front, &cat, OPENING + 120), Status::Paused { position: Some(2), .. }));
+    new_cookie(&front, Some(&dan), OPENING + 121);
+
+    front.resume(at(OPENING + 5000)).unwrap();
+    assert_eq!(visit(&front, &ann, OPENING + 5001), Status::Inside { until: at(OPENING + 5901) });
+    assert_eq!(position(front.poll(&bob, at(OPENING + 5001)).unwrap()), Some(1));
+    assert_eq!(front.counts(at(OPENING + 5001)).unwrap(), counts(2, 0, 1));
+}
+
+#[test]
 fn a_made_up_cookie_is_no_better_the_second_time() {
     let front = front(1);
     let cookie = "00000000000000000000000000000001";

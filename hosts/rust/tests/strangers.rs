@@ -59,7 +59,10 @@ impl Browser {
         };
 
         // The time to poll goes by the random id, which differs between the fronts.
-        if let Status::Early { poll_after, .. } | Status::Waiting { poll_after, .. } = &mut status {
+        if let Status::Early { poll_after, .. }
+        | Status::Waiting { poll_after, .. }
+        | Status::Paused { poll_after, .. } = &mut status
+        {
             *poll_after = Micros(0);
         }
         Some(status)
@@ -71,7 +74,7 @@ fn at(seconds: usize) -> SystemTime {
 }
 
 /// Returns how many of the replies gave a position.
-fn compare(seed: u64) -> usize {
+fn compare(seed: u64, has_pauses: bool) -> usize {
     let mut dice = Dice::new(seed);
     let opening = 60 * dice.below(3);
     let settings = Settings {
@@ -92,6 +95,13 @@ fn compare(seed: u64) -> usize {
             assert!(matches!(status, None | Some(Status::Unknown)), "seed {seed}: {status:?}");
         }
 
+        if has_pauses && dice.below(10) == 0 {
+            let switch = [Front::pause, Front::resume][dice.below(2)];
+            for front in [&quiet, &noisy] {
+                switch(front, at(seconds)).unwrap();
+            }
+        }
+
         // Only one visitor comes early, since each front has its own shuffle.
         seconds += 10 * dice.below(2);
         let (plain, reloader) = &mut browsers[if seconds < opening { 0 } else { dice.below(6) }];
@@ -110,6 +120,8 @@ fn compare(seed: u64) -> usize {
 
 #[test]
 fn strangers_and_lost_replies_change_nothing_that_a_visitor_is_told() {
-    let positions: usize = (0..500).map(compare).sum();
-    assert!(positions > 2000, "only {positions} replies gave a position");
+    for has_pauses in [false, true] {
+        let positions: usize = (0..500).map(|seed| compare(seed, has_pauses)).sum();
+        assert!(positions > 2000, "only {positions} replies gave a position");
+    }
 }
