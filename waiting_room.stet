@@ -224,6 +224,9 @@ export fn Room.knows(self, visitor: Visitor) -> Bool {
   @deadlines.until.has(visitor)
 }
 
+// Returns the settings that the room was made with, which a restored room has from its save.
+export fn Room.settings(self) -> Settings { @settings }
+
 fn Room.is_open(self) -> Bool {
   // The rules call this too, so a slip here would otherwise change them along with the code.
   claim result == (@settings.opens_at - @now <= 0s)

@@ -2,15 +2,20 @@
 //! any framework's handlers can share one `Front`.
 
 mod new_ids;
+mod private_file;
 
 use new_ids::NewIds;
-use std::{error::Error, fs::File, io::Read, sync::Mutex, sync::MutexGuard, time::SystemTime};
+use std::fs::{self, File};
+use std::sync::{Mutex, MutexGuard};
+use std::{error::Error, io::Read, path::Path, time::SystemTime};
 use stet_waiting_room::{Counts, Room, Settings, Status};
 
 pub type Result<T> = std::result::Result<T, Box<dyn Error + Send + Sync>>;
 
 pub struct Front {
     state: Mutex<State>,
+    /// Saves take turns, or a slow one could replace a newer one.
+    saving: Mutex<()>,
 }
 
 /// These share a lock, or a reload could find its id in neither, and be given a second one.
@@ -30,9 +35,18 @@ pub enum Reply {
 
 impl Front {
     pub fn new(settings: &Settings, now: SystemTime) -> Result<Front> {
-        let room = Room::new(settings, &random_bytes()?, now)?;
-        let new_ids = NewIds::new(settings.max_absence.try_into()?);
-        Ok(Front { state: Mutex::new(State { room, new_ids }) })
+        Front::with_room(Room::new(settings, &random_bytes()?, now)?)
+    }
+
+    /// Starts from a file that `save` wrote. The room is paused until `resume`. A save that's
+    /// refused gives a `stet::Error<BadSave>`, and a file that can't be read an `io::Error`.
+    pub fn restore(path: &Path) -> Result<Front> {
+        Front::with_room(Room::restore(&fs::read(path)?)?)
+    }
+
+    fn with_room(room: Room) -> Result<Front> {
+        let new_ids = NewIds::new(room.settings()?.max_absence.try_into()?);
+        Ok(Front { state: Mutex::new(State { room, new_ids }), saving: Mutex::new(()) })
     }
 
     /// Handles any request for the portal, including a first visit and a reload.
@@ -88,6 +102,20 @@ impl Front {
         Ok(self.state().room.resume(now)?)
     }
 
+    /// Saves the room, but not the new cookies that haven't come back. It returns once the file is
+    /// on the disk, so call it from a thread of its own.
+    pub fn save(&self, path: &Path, now: SystemTime) -> Result<()> {
+        self.save_by(now, |save| private_file::replace(path, save))
+    }
+
+    fn save_by(&self, now: SystemTime, write: impl FnOnce(&[u8]) -> Result<()>) -> Result<()> {
+        let _turn = self.saving.lock().expect("nothing panics while it holds the lock");
+
+        // The room's lock is released at the end of this line, so requests don't wait for the disk.
+        let save = self.state().room.save(now)?;
+        write(&save)
+    }
+
     fn state(&self) -> MutexGuard<'_, State> {
         self.state.lock().expect("nothing panics while it holds the lock")
     }
@@ -101,6 +129,17 @@ fn random_bytes() -> Result<[u8; 16]> {
     let mut bytes = [0; 16];
     File::open("/dev/urandom")?.read_exact(&mut bytes)?;
     Ok(bytes)
+}
+
+#[test]
+fn while_a_save_is_being_written_requests_go_on_and_other_saves_wait() {
+    let now = SystemTime::UNIX_EPOCH;
+    let front = Front::new(&Settings::with_defaults(1, now), now).unwrap();
+    let write = |_: &[u8]| {
+        assert!(front.state.try_lock().is_ok() && front.saving.try_lock().is_err());
+        front.visit(None, now).map(drop)
+    };
+    front.save_by(now, write).unwrap();
 }
 
 /// Runs the README's example as a test.
