@@ -12,13 +12,14 @@ fn timed<T>(what: &str, work: impl FnOnce() -> T) -> T {
     result
 }
 
+fn ids() -> impl Iterator<Item = i128> {
+    (1..=VISITORS as i128).map(|n| n.wrapping_mul(0x5851_f42d_4c95_7f2d_1405_7b7e_f767_814f))
+}
+
 #[test]
 fn a_million_visitors_each_get_their_own_position_and_are_forgotten_when_they_go() {
     let at = |seconds| SystemTime::UNIX_EPOCH + Duration::from_secs(seconds);
     let mut room = Room::new(&Settings::with_defaults(CAPACITY, at(60)), &[7; 16], at(0)).unwrap();
-    let ids = || {
-        (1..=VISITORS as i128).map(|n| n.wrapping_mul(0x5851_f42d_4c95_7f2d_1405_7b7e_f767_814f))
-    };
 
     timed("all arrive", || {
         for id in ids() {
@@ -42,6 +43,32 @@ fn a_million_visitors_each_get_their_own_position_and_are_forgotten_when_they_go
 
     let counts = timed("all run out of time at once", || room.counts(at(600)).unwrap());
     assert_eq!(counts, Counts { waiting: 0, invited: 0, inside: 0 });
+}
+
+#[test]
+fn a_million_visitors_keep_their_positions_through_a_restart() {
+    // These are real dates, which take more room in a save than small ones.
+    let at = |seconds: u64| SystemTime::UNIX_EPOCH + Duration::from_secs(1_800_000_000 + seconds);
+    let mut room = Room::new(&Settings::with_defaults(CAPACITY, at(0)), &[7; 16], at(0)).unwrap();
+    for (index, id) in ids().enumerate() {
+        room.arrive(id, at(0) + Duration::from_micros(index as u64)).unwrap();
+    }
+
+    let save = timed("save", || room.save(at(60)).unwrap());
+    println!("its size: {} MB", save.len() / 1_000_000);
+    drop(room);
+    let mut room = timed("restore", || Room::restore(&save).unwrap());
+    timed("resume", || room.resume(at(3600)).unwrap());
+
+    for (index, id) in ids().enumerate() {
+        match room.poll(id, at(3720)).unwrap() {
+            Status::Waiting { position, .. } => assert_eq!(position + CAPACITY, index + 1),
+            status => {
+                let until = at(3720) + Duration::from_micros(index as u64);
+                assert!(index < CAPACITY && status == Status::Invited { until });
+            }
+        }
+    }
 }
 
 #[test]
