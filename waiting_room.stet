@@ -70,7 +70,10 @@ pub type Room {
     Int(@line.has(visitor)) + Int(@seats.has(visitor)) == Int(@deadlines.until.has(visitor))
   }
   // Nobody can build up time: what's left is never more than the settings allow at that stage.
-  claim every visitor, until in @deadlines.until { until <= @now + @longest_hold(visitor) }
+  claim every visitor, until in @deadlines.until {
+    until <= @running_until() + @longest_hold(visitor)
+  }
+  claim if @paused_at is some(paused_at) { paused_at <= @now and @has_nobody_overdue() }
   // No call costs anyone their place, moves them back or lets another pass them. `depart` claims
   // the same for everyone but the visitor who departs.
   claim every pub method except [depart] {
@@ -78,8 +81,9 @@ pub type Room {
   }
   claim every pub method { @wastes_no_seat() and @has_nobody_overdue() }
   // Only a visitor's own call gives them a place, a session or more time, or starts their
-  // invitation's clock. These three claim the same for everyone but the visitor who calls.
-  claim every pub method except [arrive, poll, enter] {
+  // invitation's clock. The first three claim the same for everyone but the visitor who calls, and
+  // `resume` does if the room wasn't paused.
+  claim every pub method except [arrive, poll, enter, resume] {
     every visitor: Visitor { @left_alone(visitor, old self) }
   }
   // Only `arrive` gives a place, and only `enter` begins a session.
@@ -91,12 +95,17 @@ pub type Room {
   claim every pub method except [enter] {
     every visitor: Visitor { not @began_session_of(visitor, old self) }
   }
+  // Only the server starts or ends a pause. During one, nobody is seated and nothing is learned.
+  claim every method except [pause, resume] { @paused_at == old @paused_at }
+  claim every pub method except [resume] {
+    not (old self).is_paused() or (@seated_nobody(old self) and identical(@pace, old @pace))
+  }
 
 // Makes an empty room. The secret decides the shuffle, so it should be sixteen fresh random bytes.
 export fn Room.new(settings: Settings, secret: Secret, now: Moment) -> Room {
   claim terminates
   claim result.settings == settings and result.secret == secret and result.now == now
-  claim result.line.size() == 0 and result.seats.is_empty()
+  claim result.line.size() == 0 and result.seats.is_empty() and result.paused_at is none
 
   Room { settings, secret, now, pace: Pace(settings, now) }
 }
@@ -113,8 +122,9 @@ export fn Room.arrive(edit self, visitor: Visitor, now: Moment) -> Status {
 
   @catch_up(now)
   if not @knows(visitor) {
+    arrived_at = @running_until()
     @line.join(visitor)
-    @deadlines.extend(visitor, @running_until(), @settings.max_absence)
+    @deadlines.extend(visitor, arrived_at, @settings.max_absence)
     @fill_seats()
   }
 
@@ -184,6 +194,16 @@ export fn Room.counts(edit self, now: Moment) -> Counts {
 // Does whatever has fallen due, and then stops everyone's time until `resume`. Visitors can still
 // arrive and depart, and the opening time doesn't move. A paused room stays as it is.
 export fn Room.pause(edit self, now: Moment) {
+  claim terminates
+  claim @now == max(old @now, now)
+  claim @paused_at == (old @paused_at else @now)
+
+  // A seat that had come free goes to the next in line first.
+  claim (old self).is_paused()
+    or not @is_open()
+    or @line.size() == 0
+    or @seats.size == @settings.capacity
+
   @catch_up(now)
   @paused_at = @running_until()
 }
@@ -191,6 +211,27 @@ export fn Room.pause(edit self, now: Moment) {
 // Gives everyone the time that they had left when the pause began, or `max_absence` if that's more,
 // and fills the free seats. It takes time in proportion to the visitors, if the room was paused.
 export fn Room.resume(edit self, now: Moment) {
+  claim terminates
+  claim @now == max(old @now, now) and @paused_at is none
+  claim every visitor: Visitor {
+    if (old self).is_paused() {
+      @gave_time_back(visitor, old self)
+    } else {
+      @left_alone(visitor, old self)
+    }
+  }
+
+  // However long the pause was, everyone is still here, and has time to come back.
+  claim every visitor: Visitor {
+    if (old self).is_paused() and (old self).knows(visitor) {
+      @has_until(visitor, @now + @settings.max_absence)
+    }
+  }
+
+  claim every position: Size {
+    if (old self).is_paused() { @pace.wait_at(position) == (old @pace).wait_at(position) }
+  }
+
   @catch_up(now)
   paused_at = @paused_at else return
   @deadlines = Deadlines.of(@deadlines.list().map(deadline => @after_pause(deadline, paused_at)))
@@ -203,11 +244,16 @@ export fn Room.resume(edit self, now: Moment) {
 // Returns the bytes that `restore` needs. They hold the secret and every id, so keep them private.
 // It takes time in proportion to the visitors.
 export fn Room.save(self, now: Moment) -> List<u8> {
+  claim terminates
+
   envelope.seal(bytes.encode(@snapshot(saved_at: now)))
 }
 
 // Returns the room that was saved, as it would have been if it had been paused then.
 export fn Room.restore(save: [u8]) -> Room fails BadSave {
+  claim terminates
+  claim if succeeds { result.is_paused() }
+
   snapshot = bytes.try_decode<Snapshot>(envelope.open(save)) else fail BadSave.damaged
   var room = snapshot.to_room() else fail BadSave.damaged
   room.pause(snapshot.saved_at)
@@ -225,7 +271,12 @@ export fn Room.knows(self, visitor: Visitor) -> Bool {
 }
 
 // Returns the settings that the room was made with, which a restored room has from its save.
-export fn Room.settings(self) -> Settings { @settings }
+export fn Room.settings(self) -> Settings {
+  claim terminates
+  claim result == @settings
+
+  @settings
+}
 
 fn Room.is_open(self) -> Bool {
   // The rules call this too, so a slip here would otherwise change them along with the code.
@@ -234,10 +285,18 @@ fn Room.is_open(self) -> Bool {
   @now >= @settings.opens_at
 }
 
-fn Room.is_paused(self) -> Bool { @paused_at is not none }
+fn Room.is_paused(self) -> Bool {
+  claim result == (@paused_at != none)
+
+  @paused_at is not none
+}
 
 // The time that deadlines are measured from, which stands still in a pause.
-fn Room.running_until(self) -> Moment { @paused_at else @now }
+fn Room.running_until(self) -> Moment {
+  claim if @paused_at is some(paused_at) { result == paused_at } else { result == @now }
+
+  @paused_at else @now
+}
 
 fn Room.after_pause(self, deadline: Deadline, paused_at: Moment) -> Deadline {
   time_left = max(deadline.until - paused_at, @settings.max_absence)
@@ -253,6 +312,7 @@ fn Room.catch_up(edit self, now: Moment) {
   claim every visitor: Visitor { @knows(visitor) == (old self).is_kept_until(visitor, @now) }
   claim every visitor: Visitor { @left_alone(visitor, old self) }
   claim @wastes_no_seat() and @has_nobody_overdue()
+  claim not @is_paused() or (@seated_nobody(old self) and identical(@pace, old @pace))
 
   was_open = @is_open()
 
@@ -264,11 +324,12 @@ fn Room.catch_up(edit self, now: Moment) {
 }
 
 fn Room.drop_overdue(edit self) {
+  proved require not @is_paused()
   claim @now == old @now and @has_nobody_overdue() and @only_dropped_overdue(old self)
 
   while @deadlines.first_overdue(@now) is some((visitor, deadline)) {
     invariant @now == old @now and @settings == old @settings and @secret == old @secret
-    invariant @only_dropped_overdue(old self)
+    invariant not @is_paused() and @only_dropped_overdue(old self)
     decreases @deadlines.until.size
 
     @pace.pass_time(deadline, @line.size(), @seats.size)
@@ -299,6 +360,7 @@ fn Room.shuffle_line(edit self) {
 // place would have.
 fn Room.fill_seats(edit self) {
   claim @wastes_no_seat() and @only_seated_the_front(old self)
+  claim identical(@pace, old @pace) and (not @is_paused() or identical(self, old self))
 
   if not @is_open() or @is_paused() { return }
   while @seats.size < @settings.capacity {
@@ -314,6 +376,7 @@ fn Room.fill_seats(edit self) {
 // `last_seen` only matters for a visitor who is in line. With none, they don't count as giving up.
 fn Room.forget(edit self, visitor: Visitor, last_seen: Moment?) {
   claim @now == old @now and not @knows(visitor)
+  claim not @is_paused() or identical(@pace, old @pace)
   claim @line.is_without(visitor, old @line)
     and @deadlines.matches_apart_from(visitor, old @deadlines)
   claim every other: Visitor {
@@ -334,6 +397,7 @@ fn Room.forget(edit self, visitor: Visitor, last_seen: Moment?) {
 
 // Renews a visitor's deadline, unless the room is paused, and returns their status.
 fn Room.check_in(edit self, visitor: Visitor) -> Status {
+  claim not @is_paused() or identical(self, old self)
   claim @backs_up(result, visitor) and @only_renewed(visitor, old self)
   claim if (old self).has_nobody_overdue() { @gave_due_time(result, visitor, old self) }
 
@@ -355,6 +419,8 @@ fn Room.check_in(edit self, visitor: Visitor) -> Status {
 }
 
 fn Room.check_in_line(edit self, visitor: Visitor) -> Status {
+  proved require not @is_paused()
+
   ahead = @line.ahead_of(visitor) else return :unknown
   @deadlines.extend(visitor, @now, @settings.max_absence)
   if not @is_open() {

@@ -18,6 +18,11 @@ pub fn Deadlines.new() -> Deadlines { Deadlines {} }
 
 // If a visitor is listed twice, the first counts.
 pub fn Deadlines.of(list: [Deadline]) -> Deadlines {
+  claim every deadline in list { result.until.has(deadline.visitor) }
+  claim every visitor, until in result.until {
+    any deadline in list { deadline.visitor == visitor and deadline.until == until }
+  }
+
   var deadlines = Deadlines()
   for deadline in list {
     Deadline { visitor, until, arrived_at } = deadline
@@ -31,6 +36,11 @@ pub fn Deadlines.of(list: [Deadline]) -> Deadlines {
 
 // Returns every deadline, earliest first.
 pub fn Deadlines.list(self) -> List<Deadline> {
+  claim every deadline in result { @until.get(deadline.visitor) == deadline.until }
+  claim every visitor, _ in @until {
+    any deadline in result { deadline.visitor == visitor }
+  }
+
   @by_time.iter().map(((until, visitor), arrived_at) => Deadline { visitor, until, arrived_at })
 }
 

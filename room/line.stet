@@ -78,6 +78,21 @@ pub fn Line.of(visitors: [Visitor]) -> Line {
   line
 }
 
+// Returns none if a visitor is listed twice.
+pub fn Line.of_distinct(visitors: [Visitor]) -> Line? {
+  claim if result is some(line) { line.is_in_order(visitors) }
+
+  var line = Line {}
+  for index, visitor in visitors {
+    invariant line.is_in_order(visitors[..index])
+
+    if line.has(visitor) { return none }
+    line.join(visitor)
+  }
+
+  line
+}
+
 pub fn Line.size(self) -> Size { @slot_of.size }
 
 pub fn Line.has(self, visitor: Visitor) -> Bool { @slot_of.has(visitor) }

@@ -2,9 +2,15 @@
 
 part of waiting_room
 
-// The visitor's place, invitation or session is kept until at least this time.
-spec fn Room.is_kept_until(self, visitor: Visitor, time: Moment) -> Bool {
+// The visitor's deadline is at this time or later.
+spec fn Room.has_until(self, visitor: Visitor, time: Moment) -> Bool {
   @deadlines.until.get(visitor) is some(until) and until >= time
+}
+
+// The visitor's place, invitation or session is kept until at least this time. A paused room keeps
+// it for any length of time.
+spec fn Room.is_kept_until(self, visitor: Visitor, time: Moment) -> Bool {
+  @has_until(visitor, time) or (@is_paused() and @knows(visitor))
 }
 
 // The first visitor has a seat or a place, and the second is in line behind them.
@@ -21,7 +27,7 @@ spec fn Room.was_fair_to(self, visitor: Visitor, was: Room) -> Bool {
 
 spec fn Room.kept_promises_to(self, visitor: Visitor, was: Room) -> Bool {
   was.deadlines.until.get(visitor) is some(until)
-    and @is_kept_until(visitor, until)
+    and @has_until(visitor, until)
     and (not was.seats.has(visitor) or @seats.has(visitor))
     and (was.seats.get(visitor) != some(:inside) or @seats.get(visitor) == some(:inside))
 }
@@ -46,18 +52,19 @@ spec fn Room.may_be_ahead(self, first: Visitor, second: Visitor, was: Room) -> B
 
 spec fn Room.opened_since(self, was: Room) -> Bool { was.now < @settings.opens_at <= @now }
 
-// Nobody waits while a seat is free.
+// Nobody waits while a seat is free, unless the room is paused.
 spec fn Room.wastes_no_seat(self) -> Bool {
-  not @is_open() or @line.size() == 0 or @seats.size == @settings.capacity
+  not @is_open() or @is_paused() or @line.size() == 0 or @seats.size == @settings.capacity
 }
 
 // Nobody holds a place or a seat after their time has run out.
 spec fn Room.has_nobody_overdue(self) -> Bool {
-  every visitor: Visitor { not @knows(visitor) or @is_kept_until(visitor, @now) }
+  every visitor: Visitor { not @knows(visitor) or @has_until(visitor, @running_until()) }
 }
 
 // The status is true of the visitor, and what it promises is on record.
 spec fn Room.backs_up(self, status: Status, visitor: Visitor) -> Bool {
+  if @is_paused() and status is not :paused(_, _) | :unknown { return false }
   match status {
     :early(opens_in, poll_after) => not @is_open()
       and opens_in == @settings.opens_at - @now
@@ -85,7 +92,7 @@ spec fn Room.backs_up(self, status: Status, visitor: Visitor) -> Bool {
 // The visitor's place is kept for a full absence from now, which is time to miss one poll.
 spec fn Room.allows_absence(self, visitor: Visitor, poll_after: Duration) -> Bool {
   @line.has(visitor)
-    and @is_kept_until(visitor, @now + @settings.max_absence)
+    and @has_until(visitor, @now + @settings.max_absence)
     and @settings.shortest_poll <= poll_after <= @settings.max_absence / 2
 }
 
@@ -128,9 +135,30 @@ spec fn Room.gave_due_time(self, status: Status, visitor: Visitor, was: Room) ->
 // If the visitor is here, they have what they had in `was`, except that their turn may have come.
 spec fn Room.left_alone(self, visitor: Visitor, was: Room) -> Bool {
   if not @knows(visitor) { return true }
+  @deadlines.until.get(visitor) == was.deadlines.until.get(visitor) and @kept_stage_of(visitor, was)
+}
+
+spec fn Room.kept_stage_of(self, visitor: Visitor, was: Room) -> Bool {
   turn_came = was.line.has(visitor) and @seats.get(visitor) == some(:reserved)
-  @deadlines.until.get(visitor) == was.deadlines.until.get(visitor)
-    and (turn_came or @seats.get(visitor) == was.seats.get(visitor))
+  turn_came or @seats.get(visitor) == was.seats.get(visitor)
+}
+
+// The visitor has the time that they had left when `was` was paused, or a full absence if that's
+// more.
+spec fn Room.gave_time_back(self, visitor: Visitor, was: Room) -> Bool {
+  if not @knows(visitor) { return true }
+  was.paused_at is some(paused_at)
+    and was.deadlines.until.get(visitor) is some(until)
+    and @deadlines.until.get(visitor)
+      == max(@now + (until - paused_at), @now + @settings.max_absence)
+    and @kept_stage_of(visitor, was)
+}
+
+// Since `was`, nobody has been given a seat, been told of one or begun a session.
+spec fn Room.seated_nobody(self, was: Room) -> Bool {
+  every visitor: Visitor {
+    not @seats.has(visitor) or @seats.get(visitor) == was.seats.get(visitor)
+  }
 }
 
 // The visitor is inside, and not by a session that has lasted since `was`.

@@ -39,20 +39,9 @@ fn Snapshot.to_room(self) -> Room? {
   if @seats.size > @settings.capacity { return none }
   if @now < @settings.opens_at and not @seats.is_empty() { return none }
 
-  var line = Line.of([])
-  for visitor in @line {
-    if line.has(visitor) or @seats.has(visitor) { return none }
-    line.join(visitor)
-  }
-
+  line = try Line.of_distinct(@line)
   deadlines = Deadlines.of(@deadlines)
-  if deadlines.until.size != @deadlines.size { return none }
-  if not @line.all(visitor => deadlines.until.has(visitor)) { return none }
-  if not @seats.all((visitor, _) => deadlines.until.has(visitor)) { return none }
-  for visitor, until in deadlines.until {
-    seat = @seats.get(visitor)
-    if (seat is none and not line.has(visitor)) or not @allows(until, seat) { return none }
-  }
+  if deadlines.until.size != @deadlines.size or not @accounts_for(line, deadlines) { return none }
 
   Room {
     settings: @settings,
@@ -65,6 +54,27 @@ fn Snapshot.to_room(self) -> Room? {
     deadlines,
     pace: try Pace.from_learned(@learned, @settings, @now),
   }
+}
+
+// Says whether everyone has a deadline that the settings allow, and either a place or a seat.
+fn Snapshot.accounts_for(self, line: Line, deadlines: Deadlines) -> Bool {
+  proved require line.is_in_order(@line)
+  claim if result {
+    every visitor: Visitor {
+      Int(line.has(visitor)) + Int(@seats.has(visitor)) == Int(deadlines.until.has(visitor))
+    }
+  }
+
+  claim if result {
+    every visitor, until in deadlines.until { @allows(until, @seats.get(visitor)) }
+  }
+
+  @line.all(visitor => deadlines.until.has(visitor))
+    and @seats.all((visitor, _) => deadlines.until.has(visitor))
+    and deadlines.until.all((visitor, until) => {
+      seat = @seats.get(visitor)
+      line.has(visitor) == (seat is none) and @allows(until, seat)
+    })
 }
 
 // Says whether a visitor at this stage can have this deadline.

@@ -21,6 +21,7 @@ spec fn Room.only_seated_the_front(self, was: Room) -> Bool {
     and @now == was.now
     and @settings == was.settings
     and @secret == was.secret
+    and @paused_at == was.paused_at
     and identical(@deadlines, was.deadlines)
     and every visitor: Visitor {
       rank = was.line.rank(visitor)
