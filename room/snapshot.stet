@@ -17,6 +17,22 @@ data Snapshot is Bytes {
   learned: Learned,
 }
 
+// A room that's rebuilt from a snapshot has everyone just where they were, and the same estimates.
+pub proof fn rebuilding_loses_nothing(room: Room, saved_at: Moment) {
+  claim if room.snapshot(saved_at).to_room() is some(rebuilt) {
+    rebuilt.settings == room.settings
+      and rebuilt.secret == room.secret
+      and rebuilt.now == room.now
+      and rebuilt.paused_at == room.paused_at
+      and identical(rebuilt.pace.learned(), room.pace.learned())
+      and every visitor: Visitor {
+        rebuilt.line.rank(visitor) == room.line.rank(visitor)
+          and rebuilt.seats.get(visitor) == room.seats.get(visitor)
+          and rebuilt.deadlines.until.get(visitor) == room.deadlines.until.get(visitor)
+      }
+  }
+}
+
 fn Room.snapshot(self, saved_at: Moment) -> Snapshot {
   Snapshot {
     saved_at,
