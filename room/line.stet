@@ -83,9 +83,7 @@ pub fn Line.of_distinct(visitors: [Visitor]) -> Line? {
   claim if result is some(line) { line.is_in_order(visitors) }
 
   var line = Line {}
-  for index, visitor in visitors {
-    invariant line.is_in_order(visitors[..index])
-
+  for visitor in visitors {
     if line.has(visitor) { return none }
     line.join(visitor)
   }
