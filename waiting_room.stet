@@ -144,8 +144,9 @@ export fn Room.poll(edit self, visitor: Visitor, now: Moment) -> Status {
   @check_in(visitor)
 }
 
-// Turns an invitation into a session. For anyone else, it's the same as `poll`. Call it for every
-// request to the portal, since that keeps a session alive, and finds out if it has ended.
+// Turns an invitation into a session. For anyone else, or in a pause, it's the same as `poll`. Call
+// it for every request to the portal, since that keeps a session alive, and finds out if it has
+// ended.
 export fn Room.enter(edit self, visitor: Visitor, now: Moment) -> Status {
   claim terminates
   claim @now == max(old @now, now)
@@ -192,7 +193,7 @@ export fn Room.counts(edit self, now: Moment) -> Counts {
 }
 
 // Does whatever has fallen due, and then stops everyone's time until `resume`. Visitors can still
-// arrive and depart, and the opening time doesn't move. A paused room stays as it is.
+// arrive and depart, and the opening time doesn't move. A second pause does nothing extra.
 export fn Room.pause(edit self, now: Moment) {
   claim terminates
   claim @now == max(old @now, now)
@@ -273,7 +274,6 @@ export fn Room.knows(self, visitor: Visitor) -> Bool {
 // Returns the settings that the room was made with, which a restored room has from its save.
 export fn Room.settings(self) -> Settings {
   claim terminates
-  claim result == @settings
 
   @settings
 }

@@ -3,6 +3,7 @@
 import sorted
 import ./visitor { Visitor }
 
+// A pause moves both of these times later.
 pub data Deadline { visitor: Visitor, until: Moment, arrived_at: Moment }
 
 pub type Deadlines {

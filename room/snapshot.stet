@@ -17,7 +17,7 @@ data Snapshot is Bytes {
   learned: Learned,
 }
 
-// A room that's rebuilt from a snapshot has everyone just where they were, and the same estimates.
+// A room that's rebuilt from a snapshot has everyone where they were, and all that was learned.
 pub proof fn rebuilding_loses_nothing(room: Room, saved_at: Moment) {
   claim if room.snapshot(saved_at).to_room() is some(rebuilt) {
     rebuilt.settings == room.settings
