@@ -8,7 +8,7 @@ stet build --lib rust waiting_room.stet -o dist/rust   # to ship, write release 
 cargo run --release --manifest-path hosts/rust/Cargo.toml
 cargo test --release --manifest-path hosts/rust/Cargo.toml
 ```
-The demo plays out a sign-up morning with 5,000 visitors and 400 seats. Add `-- 50000 2000` for other numbers. [hosts/rust/src/lib.rs](hosts/rust/src/lib.rs) is a small caller to start from, with cookies and a lock.
+The demo plays out a sign-up morning with 5,000 visitors and 400 seats. Add `-- 50000 2000` for other numbers. [hosts/rust/src/lib.rs](hosts/rust/src/lib.rs) is a small caller to start from, with cookies, a lock and a save file.
 
 ## Use it
 Add `stet_waiting_room = { path = "dist/rust" }` to your dependencies.
@@ -40,6 +40,7 @@ fn main() -> Result<(), CallError> {
 | `Waiting { position, estimated_wait, poll_after }` | Shows the position (1 is next), and has the page `poll` again |
 | `Invited { until }` | Calls `enter` by then |
 | `Inside { until }` | Serves the portal. No other status allows that |
+| `Paused { position, poll_after }` | Says that the portal is paused and their place is kept, shows the position if there is one, and has the page `poll` again |
 | `Unknown` | Treats it as no cookie ([below](#a-first-request)). After a poll, has the page go to the portal |
 
 - **Call `enter` for every request to the portal.** That keeps the session alive, and tells you if it has ended and its seat has gone to someone else.
@@ -68,22 +69,46 @@ With a million in line, a call took about 2 µs and the room about 250 MB. The c
 
 **A browser that refuses cookies** would be sent round forever, and your HTTP handler has to stop that, even with the Rust caller. Add a mark to the redirect's URL, such as `?sent_back=1`. If a marked request would be sent back again, set the cookie but don't redirect. Show a page that says that the portal needs cookies, with a link to try again, which also serves someone who followed a saved link or came back late. Don't put the id in the URL instead, since whoever sees it can use the place.
 
-### Restarts and outages
-The room lives in memory, so a restart loses every place and session. If it keeps running but can't be reached, the outage counts as everyone's absence.
+**Two tabs that open together with no working cookie are two visitors,** since nothing anonymous tells them from two people. The browser keeps only the later cookie, and may wait behind the place or session that it lost. A reload is safe.
 
-An outage costs no places if it's at most `max_absence` less twice `longest_poll`, which is **60 s** by default. That allows for one gap between polls on each side of it, so have the page retry a failed poll within `longest_poll`. With the defaults, one of 75 s costs a few places, one of 90 s about a quarter of them, and one of 2 minutes all. Invitations and sessions run down during an outage too.
+### Outages
+Call `pause` when an outage begins, and `resume` once visitors can reach you again. Pausing first does whatever has fallen due, so it doesn't bring back anyone who has already run out of time.
+- In a pause nothing lapses, nobody is given a seat and no session begins. Everyone who has a place or a seat is told `Paused`, even if they were inside. It has a position for those in line, once the opening time has come.
+- Arrivals, departures and counts still work, and the opening time doesn't move.
+- On resuming, everyone has the time that they had left, or `max_absence` if that's more, and each position has the estimate that it had.
+
+If the room isn't paused, an outage counts as everyone's absence. It then costs no places if it's at most `max_absence` less twice `longest_poll`, which is **60 s** by default. That allows for one gap between polls on each side of it, so have the page retry a failed poll within `longest_poll`. With the defaults, one of 75 s costs a few places, one of 90 s about a quarter of them, and one of 2 minutes all. Invitations and sessions run down during such an outage too.
+
+### Restarts
+`room.save(now)` gives bytes to keep, and changes nothing. `Room::restore(&bytes)` gives the room back, with its settings, its shuffle and what its estimates have learned. It's paused as from the save, or from the start of the pause that it was saved in, so call `resume` when you're ready. Other bytes are refused with a `BadSave`, which is `NotASave`, `UnknownFormat` or `Damaged`.
+
+**A save is as private as the secret.** It holds the secret and every visitor's id, so whoever reads it can use anyone's place or session. Its checksum only catches accidents, so whoever can write it can choose the order of the line.
+
+**Whatever happened after the save is lost.** So after a restart:
+- Someone who arrived since is `Unknown`, and starts again at the back. If they had come early and the doors have now opened, they've missed the shuffle.
+- A position may be further back than the last one that was shown, and someone who was invited or let in since may be back in line.
+- Someone who left or signed out since has their place or seat again, and their cookie works, until it lapses.
+
+**Save every 10 seconds or so,** since a crash loses the arrivals of up to that long. For a planned restart, stop taking requests and then save, and nothing is lost.
+
+With a million in line, a save was 53 MB and took about 0.15 s, restoring took 0.4 s, and resuming took 0.8 s. Other calls wait while a save's bytes are made, so write them out after you've released your lock.
+
+The Rust caller's `Front::save` does that, and `Front::restore` starts from its file, which only its owner can read. It writes `NAME.*.tmp` beside the file and then renames that, so a crash leaves the last good save, and perhaps a draft that you can delete. New cookies that haven't come back aren't saved, and a pause gives them no more time.
 
 ## What's proved
-These hold for any settings, calls and times. [room/rules.stet](room/rules.stet) has the exact terms.
+These hold for any settings, calls and times, including the calls on a restored room, whatever bytes it came from. [room/rules.stet](room/rules.stet) has the exact terms.
 - Sessions and open invitations together never exceed capacity, and there are none before opening. A visitor who is told `Invited` or `Inside` holds one of those seats.
 - No call, a reload included, takes away a place, an invitation or a session before its time, except that visitor's own `depart`. Each `Early` or `Waiting` reply keeps the place for `max_absence`, which is at least twice its `poll_after`. The first reply that tells of a seat keeps it for at least as long, in case that reply is lost.
 - A position is the visitor's true place in line. Once the doors are open, it never rises while they keep that place.
 - Nobody passes a visitor who still has a place, whether or not that visitor is polling. So reloading can't improve a place. The one exception is the shuffle, which only reorders those who came early.
 - Which of two early visitors goes first depends only on their ids and the secret that you gave, and not on when they came or how they reloaded.
-- Only a visitor's own `arrive` gives them a place, and only their own `enter` begins their session. An `enter` with an open invitation always does.
-- A place lasts exactly `max_absence` from its visitor's last call. An invitation lasts exactly `invitation_time` from the first reply that tells of it, however they poll. A session lasts `session_idle` from their last call, or until its invitation would have lapsed if that's later. Nobody else's call changes those times.
-- `poll_after` is between `shortest_poll` and `longest_poll`. It aims at a quarter of the estimated wait, or at `longest_poll` if that's less or the doors are shut. It's at most a quarter under that aim, and only over it to reach `shortest_poll`.
-- After every call that's told the time, nobody whose time has run out holds a place or a seat, and once the doors are open nobody waits while a seat is free.
+- Only a visitor's own `arrive` gives them a place, and only their own `enter` begins their session. An `enter` with an open invitation always does, unless the room is paused.
+- While the room is running, a place lasts exactly `max_absence` from its visitor's last call. An invitation lasts exactly `invitation_time` from the first reply that tells of it, however they poll. A session lasts `session_idle` from their last call, or until its invitation would have lapsed if that's later. No other visitor's call changes those times.
+- However long a pause lasts, nothing lapses in it, nobody is given a seat, and no session begins. Everyone who has a place or a seat is told `Paused`, and no call changes the time that they have left. On resuming they have exactly that time, or `max_absence` if that's more.
+- Nothing that happens during a pause changes what the estimates have learned.
+- A restored room is paused. Apart from that pause, a room that's rebuilt from what goes into a save has the same settings, secret, positions, seats and deadlines. The bytes in between are only tested.
+- `poll_after` is between `shortest_poll` and `longest_poll`. It aims at a quarter of the estimated wait, or at `longest_poll` if that's less, the doors are shut or the room is paused. It's at most a quarter under that aim, and only over it to reach `shortest_poll`.
+- After every call that's told the time, nobody whose time has run out holds a place or a seat, and once the doors are open nobody waits while a seat is free, unless the room is paused.
 - No call loops forever, and no index or sum in the library's own code can panic. That doesn't cover running out of memory, or a deliberate `panic`. The library has none, and its sorted map only panics when memory runs out.
 
 ## What's only tested
@@ -92,10 +117,12 @@ These hold for any settings, calls and times. [room/rules.stet](room/rules.stet)
 - The estimated wait, which is a forecast. [tests/forecast.tests](tests/forecast.tests) compares first estimates with real waits of over five minutes, for 3,000 visitors and 200 seats.
   - If `typical_session` is right, the median wait is within a tenth of its estimate, even if half of the early or the late visitors take a quick look and leave, or half of the early ones leave after three minutes. If everyone gives up within an hour, it's up to a fifth shorter. In the demo, nine in ten waits are within about a quarter.
   - If `typical_session` is out by a factor of three, so are the estimates at opening. Half an hour later, they have recovered from a guess that was too short, but only partly from one that was too long.
-  - It assumes that people give up at a steady rate after their first minute with a position. If many leave together later than that, or lose their places in an outage, the estimates are too short for a while.
+  - It assumes that people give up at a steady rate after their first minute with a position. If many leave together later than that, or lose their places in an outage with no pause, the estimates are too short for a while.
   - It learns nothing before opening, so the estimates at opening assume that everyone stays, and are too long if many then leave.
-- How long an outage can be before it costs places.
-- The Rust caller, including many threads at once, and all that it does with a first request. [Drawn runs](hosts/rust/tests/strangers.rs) check that nobody's position or estimate is changed by a client that never brings a cookie back, or by a quick reload after a lost reply.
+- How long an outage can be before it costs places, if the room isn't paused.
+- That every save is accepted, and that the restored room answers every call exactly as the saved one would have if paused. [Drawn runs](tests/outage.tests) compare the two, and check that a pause's length changes no later reply or estimate.
+- That a save is refused if it's cut short, lengthened or has a bit flipped. Wider damage is left to a 64-bit checksum.
+- The Rust caller, including many threads at once, its save file, and all that it does with a first request. [Drawn runs](hosts/rust/tests/strangers.rs) check that nobody's position or estimate is changed by a client that never brings a cookie back, or by a quick reload after a lost reply. Another test reads the file while saves are being written, but none cuts the power.
 - That bad settings are refused, which `Room::new` checks at run time.
 
 Every part of every reply is also compared with a [slow model](tests/model.tests), which shares none of the library's logic. It uses the same formula for the estimate, so it checks the bookkeeping and not the forecast.
