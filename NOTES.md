@@ -1,10 +1,10 @@
 # Notes
 
 ## Open questions about the spec
-- **Has someone who never calls again after a pause given up?** Taken as no, for the estimates. They may have left because of the pause, from which the estimates are to learn nothing, and a long one would otherwise make them too hopeful. The cost is that those who really gave up just before it aren't counted either.
+- **What if the server sets fewer seats than are in use?** The capacity can't drop at once without overfilling the portal (rule 1) or taking seats away (rule 8). Taken as: the change is accepted, and the capacity comes down to the new number a seat at a time, as seats come free. Meanwhile nobody is given a seat, but those who have one may still enter, and a session that stays in use can hold the capacity up for any length of time. The other way to keep both rules is to refuse the change, but a room with a line is always full, so it could then never be lowered in a rush.
 
 ## Rules that must always hold
-1. **The portal is never overfull.** Active sessions and open invitations together never exceed capacity.
+1. **The portal is never overfull.** Active sessions and open invitations together never exceed capacity. So the capacity only comes down as seats come free.
 2. **Reloading neither improves nor loses my place.**
 3. **A brief absence keeps my place,** even if my turn comes while I'm away.
 4. **Once the doors open, the number of people ahead of me never rises.**
@@ -16,10 +16,13 @@
 10. **A client that never brings a cookie back never holds a place or a seat,** and changes nobody else's position or wait.
 11. **Reloading never leaves me waiting behind myself,** even before the first reply has come.
 12. **However long a pause lasts, it costs me nothing,** and lets nobody pass me. During it nothing lapses, nobody is given a seat and no session begins.
-13. **The estimates learn nothing from a pause.** When it ends, each position has the estimate that it had when it began.
+13. **The estimates learn nothing from a pause.** When it ends, each position has the estimate that it had when it began, unless the server has set another capacity, which the estimates then go by.
 14. **A restored room answers every call exactly as the saved one would have,** had it been paused when it was saved. Saving changes nothing.
 15. **Whatever bytes are given to restore, they're refused, or give a room that keeps every rule.**
 16. **A crash while saving leaves the last good save usable,** and only its owner can read it.
+17. **Seats are given out by the last number that the server set,** and added ones go to the front of the line, in order.
+18. **A refused change of capacity leaves the room exactly as it was,** and still usable.
+19. **A restored room goes by the last capacity that was set before its save,** even if it hadn't yet come down to it.
 
 Whatever happened after a save is lost, so in a restored room these rules hold from the save, and not from what a visitor was told after it.
 
@@ -31,6 +34,7 @@ The owner has settled these:
 - The room trusts the clock that it's given.
 - An outage counts as absence unless the room is paused, and a restart keeps only what was saved.
 - Two tabs that open together with no working cookie are two visitors.
+- Someone who never calls again after a pause doesn't count as giving up.
 
 And also:
 - A new cookie works for one arrival. After a sign-out or a lapse, it counts as no cookie.
@@ -43,5 +47,6 @@ And also:
 - A `Paused` reply doesn't tell of a seat. Someone whose turn had come unheard still gets their full `invitation_time`, from the first reply after the pause.
 - Someone who departs, runs out of time or lets an invitation lapse starts again at the back.
 - A visitor is told to poll again after about a quarter of their estimated wait. Before opening and in a pause it's about `longest_poll`, so the first invitations can take that long to be seen.
+- A seat that had fallen due before a change of capacity is given out by the old number, even if no call had come to do it.
 - The estimated wait can rise as well as fall.
 - Someone who leaves the line, or stops polling, only counts as giving up if they've been in it for a minute with the doors open and the room running, so a crowd that only takes a look doesn't shorten the estimates of those who stay.
