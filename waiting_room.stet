@@ -46,12 +46,22 @@ pub type Status =
 // How many visitors are at each stage.
 pub data Counts { waiting: Size, invited: Size, inside: Size }
 
+// Why a capacity can't be set.
+pub type BadCapacity = | zero
+
+pub BadCapacity is Shown {
+  fn text(self) -> Text { "capacity must be at least 1" }
+}
+
 // A seat is `reserved` from when a visitor's turn comes until their next call tells them so.
 type Seat = reserved | invited | inside
 
 // One waiting room, for one opening.
 pub type Room {
   settings: Settings,
+  // The number of seats that the server last set. While more than that are in use, the capacity is
+  // the number in use, and comes down as they come free.
+  target_capacity: Size,
   secret: Secret,
   now: Moment,  // The latest time that any call has given.
   paused_at: Moment? = none,
@@ -64,7 +74,9 @@ pub type Room {
   // The portal is never overfull, and nobody gets in before opening.
   claim @seats.size <= @settings.capacity
   claim @is_open() or @seats.is_empty()
-  claim every method { @settings == old @settings and @secret == old @secret }
+  claim @target_capacity >= 1 and @settings.capacity == max(@target_capacity, @seats.size)
+  claim every method { @kept_fixed_settings(old self) }
+  claim every method except [set_capacity] { @target_capacity == old @target_capacity }
   // Everyone who is here has a deadline, and either a place in line or a seat.
   claim every visitor: Visitor {
     Int(@line.has(visitor)) + Int(@seats.has(visitor)) == Int(@deadlines.until.has(visitor))
@@ -107,7 +119,7 @@ export fn Room.new(settings: Settings, secret: Secret, now: Moment) -> Room {
   claim result.settings == settings and result.secret == secret and result.now == now
   claim result.line.size() == 0 and result.seats.is_empty() and result.paused_at is none
 
-  Room { settings, secret, now, pace: Pace(settings, now) }
+  Room { settings, target_capacity: settings.capacity, secret, now, pace: Pace(settings, now) }
 }
 
 // Gives a new visitor a place. For one who is already here, it's the same as `poll`. Whoever knows
@@ -242,6 +254,19 @@ export fn Room.resume(edit self, now: Moment) {
   @fill_seats()
 }
 
+// Does whatever has fallen due, and from then on gives out seats and estimates by the new number.
+// Nobody loses a seat, so if more than that are in use, the capacity comes down as they come free.
+export fn Room.set_capacity(edit self, capacity: Size, now: Moment) fails BadCapacity {
+  claim terminates
+
+  if capacity == 0 { fail :zero }
+  @catch_up(now)
+  @target_capacity = capacity
+  @settings.capacity = max(capacity, @seats.size)
+  @pace.set_capacity(capacity)
+  @fill_seats()
+}
+
 // Returns the bytes that `restore` needs. They hold the secret and every id, so keep them private.
 // It takes time in proportion to the visitors.
 export fn Room.save(self, now: Moment) -> List<u8> {
@@ -271,7 +296,8 @@ export fn Room.knows(self, visitor: Visitor) -> Bool {
   @deadlines.until.has(visitor)
 }
 
-// Returns the settings that the room was made with, which a restored room has from its save.
+// Returns the room's settings, with the capacity as it stood after the last call. That's more than
+// the number that was last set for as long as more seats are in use.
 export fn Room.settings(self) -> Settings {
   claim terminates
 
@@ -328,7 +354,8 @@ fn Room.drop_overdue(edit self) {
   claim @now == old @now and @has_nobody_overdue() and @only_dropped_overdue(old self)
 
   while @deadlines.first_overdue(@now) is some((visitor, deadline)) {
-    invariant @now == old @now and @settings == old @settings and @secret == old @secret
+    invariant @now == old @now and @target_capacity == old @target_capacity
+    invariant @kept_fixed_settings(old self)
     invariant not @is_paused() and @only_dropped_overdue(old self)
     decreases @deadlines.until.size
 
@@ -385,6 +412,7 @@ fn Room.forget(edit self, visitor: Visitor, last_seen: Moment?) {
 
   arrived_at = @deadlines.remove(visitor)
   had_seat = @seats.swap_remove(visitor) is not none
+  @settings.capacity = max(@target_capacity, @seats.size)
   @line.leave(visitor)
 
   if @is_paused() { return }

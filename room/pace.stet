@@ -47,6 +47,8 @@ pub fn Pace.from_learned(learned: Learned, settings: Settings, now: Moment) -> P
   Pace { ..Pace(settings, now), hold_seconds, given_up, waiting_seconds }
 }
 
+pub fn Pace.set_capacity(edit self, capacity: Size) { @capacity = F64(capacity) }
+
 // Records that this many were in line, and this many held seats, from the last call until now.
 pub fn Pace.pass_time(edit self, now: Moment, in_line: Size, seated: Size) {
   if now < @counted_until { return }

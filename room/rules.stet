@@ -2,6 +2,11 @@
 
 part of waiting_room
 
+// Of what the room was made with, only the capacity may have changed since `was`.
+spec fn Room.kept_fixed_settings(self, was: Room) -> Bool {
+  @settings == Settings { ..was.settings, capacity: @settings.capacity } and @secret == was.secret
+}
+
 // The visitor's deadline is at this time or later.
 spec fn Room.has_until(self, visitor: Visitor, time: Moment) -> Bool {
   @deadlines.until.get(visitor) is some(until) and until >= time

@@ -61,6 +61,7 @@ fn Snapshot.to_room(self) -> Room? {
 
   Room {
     settings: @settings,
+    target_capacity: @settings.capacity,
     secret: @secret,
     now: @now,
     paused_at: @paused_at,

@@ -5,6 +5,7 @@ import waiting_room { Counts, Room, Settings, Status, Visitor }
 pub const ann = Visitor(1)
 pub const bob = Visitor(2)
 pub const cat = Visitor(3)
+pub const dan = Visitor(4)
 
 pub fn at(time: Duration) -> Moment { Moment.epoch() + time }
 
