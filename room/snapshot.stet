@@ -15,12 +15,15 @@ data Snapshot is Bytes {
   seats: Map<Visitor, Seat>,
   deadlines: List<Deadline>,
   learned: Learned,
+  // The number that the server last set, if the capacity hadn't yet come down to it.
+  lowering_to: Size? = none,
 }
 
 // A room that's rebuilt from a snapshot has everyone where they were, and all that was learned.
 pub proof fn rebuilding_loses_nothing(room: Room, saved_at: Moment) {
   claim if room.snapshot(saved_at).to_room() is some(rebuilt) {
     rebuilt.settings == room.settings
+      and rebuilt.target_capacity == room.target_capacity
       and rebuilt.secret == room.secret
       and rebuilt.now == room.now
       and rebuilt.paused_at == room.paused_at
@@ -45,6 +48,7 @@ fn Room.snapshot(self, saved_at: Moment) -> Snapshot {
     seats: @seats,
     deadlines: @deadlines.list(),
     learned: @pace.learned(),
+    lowering_to: if @target_capacity < @settings.capacity { @target_capacity } else { none },
   }
 }
 
@@ -54,14 +58,21 @@ fn Snapshot.to_room(self) -> Room? {
   if @paused_at is some(paused_at) and paused_at > @now { return none }
   if @seats.size > @settings.capacity { return none }
   if @now < @settings.opens_at and not @seats.is_empty() { return none }
+  if @lowering_to is some(target) {
+    if not 1 <= target < @seats.size or @seats.size != @settings.capacity { return none }
+  }
 
   line = try Line.of_distinct(@line)
   deadlines = Deadlines.of(@deadlines)
   if deadlines.until.size != @deadlines.size or not @accounts_for(line, deadlines) { return none }
 
+  target_capacity = @lowering_to else @settings.capacity
+  var pace = try Pace.from_learned(@learned, @settings, @now)
+  pace.set_capacity(target_capacity)
+
   Room {
     settings: @settings,
-    target_capacity: @settings.capacity,
+    target_capacity,
     secret: @secret,
     now: @now,
     paused_at: @paused_at,
@@ -69,7 +80,7 @@ fn Snapshot.to_room(self) -> Room? {
     line,
     seats: @seats,
     deadlines,
-    pace: try Pace.from_learned(@learned, @settings, @now),
+    pace,
   }
 }
 

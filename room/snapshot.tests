@@ -36,6 +36,9 @@ type Forgery =
   | seat_with_no_deadline
   | deadline_with_no_place
   | overdue_in_a_pause
+  | lowering_to_zero
+  | lowering_to_more
+  | lowering_with_a_free_seat
 
 test "a save that breaks a rule is refused" {
   var snapshot = true_snapshot()
@@ -56,6 +59,12 @@ test "a save that breaks a rule is refused" {
     :overdue_in_a_pause => {
       snapshot.paused_at = at(0s)
       snapshot.add_time(dan, -2m - 1us)
+    }
+    :lowering_to_zero => snapshot.lowering_to = 0
+    :lowering_to_more => snapshot.lowering_to = 4
+    :lowering_with_a_free_seat => {
+      snapshot.settings.capacity = 4
+      snapshot.lowering_to = 2
     }
   }
 
@@ -81,7 +90,7 @@ test "a save that no estimate could be made from is refused" {
 }
 
 test "whichever bit of the contents is flipped, the save is refused or its room can be used" {
-  var contents = bytes.encode(true_snapshot())
+  var contents = bytes.encode(Snapshot { ..true_snapshot(), lowering_to: each(none, some(2)) })
   bit = each(0..8 * contents.size)
   contents[bit / 8] ^= u8(1) << (bit % 8)
   var room = Room.restore(envelope.seal(contents)) catch :damaged { return }

@@ -135,3 +135,14 @@ test "a later change replaces a cut that isn't over" {
   room.depart(ann, at(30s))
   expect room.poll(dan, at(30s)) == :invited(at(210s))
 }
+
+test "a room that's saved on its way down keeps its seats, and carries on down" {
+  var room = Room.restore(room_coming_down().save(at(10s)))
+  room.resume(at(500s))
+  expect room.counts(at(500s)) == counts(1, 2, 1)
+  expect room.poll(dan, at(500s)) == room_coming_down().poll(dan, at(10s))
+  for visitor in [ann, bob] { room.depart(visitor, at(510s)) }
+  expect room.poll(dan, at(510s)) is :waiting(1, _, _) and room.settings().capacity == 1
+  room.depart(cat, at(520s))
+  expect room.poll(dan, at(520s)) == :invited(at(700s))
+}
