@@ -48,5 +48,6 @@ And also:
 - Someone who departs, runs out of time or lets an invitation lapse starts again at the back.
 - A visitor is told to poll again after about a quarter of their estimated wait. Before opening and in a pause it's about `longest_poll`, so the first invitations can take that long to be seen.
 - A seat that had fallen due before a change of capacity is given out by the old number, even if no call had come to do it.
+- While the capacity is coming down, the estimates learn nothing new about how long a seat is held.
 - The estimated wait can rise as well as fall.
 - Someone who leaves the line, or stops polling, only counts as giving up if they've been in it for a minute with the doors open and the room running, so a crowd that only takes a look doesn't shorten the estimates of those who stay.

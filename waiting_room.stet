@@ -411,13 +411,14 @@ fn Room.forget(edit self, visitor: Visitor, last_seen: Moment?) {
   }
 
   arrived_at = @deadlines.remove(visitor)
+  seated = @seats.size
   had_seat = @seats.swap_remove(visitor) is not none
   @settings.capacity = max(@target_capacity, @seats.size)
   @line.leave(visitor)
 
   if @is_paused() { return }
   if had_seat {
-    @pace.note_seat_freed()
+    @pace.note_seat_freed(seated)
   } else if arrived_at is some(first) and last_seen is some(last) {
     @pace.note_given_up(stayed: last - max(first, @settings.opens_at))
   }

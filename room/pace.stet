@@ -57,7 +57,7 @@ pub fn Pace.pass_time(edit self, now: Moment, in_line: Size, seated: Size) {
 
   // A seat's time counts as it passes. If it only counted at the end, the first sessions to finish,
   // which are the short ones, would pass for typical.
-  @hold_seconds += seconds * F64(seated) / @seats_averaged()
+  if @learns_from(seated) { @hold_seconds += seconds * F64(seated) / @seats_averaged() }
 
   fade = (-seconds / memory_seconds).exp()
   @given_up *= fade
@@ -67,7 +67,10 @@ pub fn Pace.pass_time(edit self, now: Moment, in_line: Size, seated: Size) {
 // Leaves the time since the last call uncounted.
 pub fn Pace.skip_to(edit self, now: Moment) { @counted_until = max(@counted_until, now) }
 
-pub fn Pace.note_seat_freed(edit self) { @hold_seconds *= 1.0 - 1.0 / @seats_averaged() }
+// Records that one of this many seats came free.
+pub fn Pace.note_seat_freed(edit self, seated: Size) {
+  if @learns_from(seated) { @hold_seconds *= 1.0 - 1.0 / @seats_averaged() }
+}
 
 // Records that someone left the line, whose last call was this long after they had a position.
 pub fn Pace.note_given_up(edit self, stayed: Duration) {
@@ -88,6 +91,10 @@ pub fn Pace.wait_at(self, position: Size) -> Duration {
 
   Duration.from_seconds(seconds.ceil().to_int_clamped(low: 1))
 }
+
+// After a cut, seats end and none begin until the extra ones are gone. There may be many more of
+// them than the average spans, so counting them would make a seat look as if it's hardly held.
+fn Pace.learns_from(self, seated: Size) -> Bool { F64(seated) <= @capacity }
 
 // About how many of the latest seats the average is of. Sessions that begin together at opening
 // tend to end together, so it spans more than one roomful.

@@ -19,6 +19,9 @@ data Crowd {
   says_goodbye: Bool = false,
 }
 
+// The server changes the room's 200 seats to this many, this long after opening.
+data Change { capacity: Size, after: Duration }
+
 type Action = arrive | poll | depart
 type Event { time: Moment, id: Size, action: Action }
 type Person { gives_up_at: Moment, first_estimate: (Moment, Duration)? = none }
@@ -40,12 +43,22 @@ const opening = Moment.epoch()
 fn is_sooner(a: Event, b: Event) -> Bool { a.time < b.time }
 
 // Returns how the first estimate turned out for everyone who waited over five minutes.
-fn play(crowd: Crowd, seed: u64) -> List<Outcome> {
+fn play(crowd: Crowd, seed: u64, change: Change? = none) -> List<Outcome> {
   settings = Settings { capacity: 200, opens_at: opening, typical_session: crowd.typical_session }
   room = Room(settings, [7; 16], opening - 10m)
   var sign_up = SignUp { crowd, room, rng: random.new(seed) }
   for id in 0..3000 { sign_up.add_person(is_early: id % 2 == 0) }
-  while sign_up.agenda.pop(is_sooner) is some(event) { sign_up.act(event) }
+
+  var pending = change
+  while sign_up.agenda.pop(is_sooner) is some(event) {
+    if pending is some(Change { capacity, after }) and event.time >= opening + after {
+      sign_up.room.set_capacity(capacity, opening + after)
+      pending = none
+    }
+
+    sign_up.act(event)
+  }
+
   sign_up.long_waits
 }
 
@@ -157,4 +170,12 @@ test "a typical session that's far too short is unlearned in half an hour" {
 test "a typical session that's far too long is partly unlearned in half an hour" {
   outcomes = play(Crowd { typical_session: 24m }, 1)
   expect 0.6 <= median(outcomes.filter(came_last)) <= 1.1
+}
+
+// This crowd stays. With 20 seats, waits outlast the usual one's patience, which makes the
+// estimates too long even if there were only ever 20.
+test "after a change of capacity, even a deep cut, the median wait is within 15% of its estimate" {
+  change = Change { capacity: each(400, 100, 20), after: 10m }
+  outcomes = play(Crowd { most_patience: 1000h }, 1, change)
+  expect 0.85 <= median(outcomes.filter(outcome => outcome.given_at > opening + 10m)) <= 1.15
 }
