@@ -25,7 +25,9 @@ pub fn counts(waiting: Size, invited: Size, inside: Size) -> Counts {
   Counts { waiting, invited, inside }
 }
 
-pub type Call = arrive | poll | enter | depart | pause | resume | restart
+// These are few, so that a drawn change often fills the room, or is less than the seats in use.
+pub type FewSeats = Int where 0 <= it <= 6
+pub type Call = arrive | poll | enter | depart | pause | resume | restart | set_capacity(FewSeats)
 
 // A call that has no reply gives `unknown`.
 pub fn reply_to(edit room: Room, call: Call, visitor: Visitor, now: Moment) -> Status {
@@ -37,6 +39,8 @@ pub fn reply_to(edit room: Room, call: Call, visitor: Visitor, now: Moment) -> S
     :pause => room.pause(now)
     :resume => room.resume(now)
     :restart => room = Room.restore(room.save(now))
+    :set_capacity(0) => { expect room.set_capacity(0, now) fails :zero }
+    :set_capacity(capacity) => room.set_capacity(capacity, now)
   }
 
   :unknown

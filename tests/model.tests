@@ -28,12 +28,12 @@ type Person {
   waited_when_seen: Duration = 0s,
   was_told: Bool = false,
   has_entered: Bool = false,
-  // These two only matter in a pause.
-  had_seat: Bool = false,
-  time_left: Duration = 0s,
+  had_seat: Bool = false,    // At the latest pause or change of capacity.
+  time_left: Duration = 0s,  // This only matters in a pause.
 }
 
-// Everyone is in one list. Once the doors are open, the first `capacity` of them have the seats.
+// Everyone is in one list. Once the doors are open, the first `capacity` of them have the seats, as
+// does anyone who had one when that number was set.
 type Model {
   settings: Settings,
   secret: Secret,
@@ -49,13 +49,16 @@ fn Model.new(settings: Settings, secret: Secret, now: Moment) -> Model {
 }
 
 fn Model.seated(self) -> Int {
-  if @is_paused { return @people.count(person => person.had_seat) }
-  if @now < @settings.opens_at { 0 } else { min(@people.size, @settings.capacity) }
+  kept = @people.count(person => person.had_seat)
+  if @is_paused { return kept }
+  if @now < @settings.opens_at { 0 } else { max(kept, min(@people.size, @settings.capacity)) }
 }
 
-fn Model.remove(edit self, index: Size, had_seat: Bool) {
+fn Model.remove(edit self, index: Size, seated: Int) {
   person = @people.remove(index)
-  if not @is_paused { @observer.see_leave(had_seat, person.waited_when_seen) }
+  if not @is_paused {
+    @observer.see_leave(index < seated, person.waited_when_seen, seated)
+  }
 }
 
 fn Model.move_to(edit self, time: Moment) {
@@ -70,7 +73,7 @@ fn Model.run_until(edit self, time: Moment) {
   var seated = @seated()
   while @people.find_min_by(person => person.until) is some(index) and @people[index].until < time {
     @observer.watch_until(@people[index].until, @people.size - seated, seated)
-    @remove(index, had_seat: index < seated)
+    @remove(index, seated)
     if index < seated { seated -= 1 }
   }
 
@@ -103,6 +106,13 @@ fn Model.resume(edit self) {
   @resumed_at = @now
 }
 
+fn Model.set_capacity(edit self, capacity: Size) {
+  seated = @seated()
+  for index, edit person in @people { person.had_seat = index < seated }
+  @settings.capacity = capacity
+  @observer.see_capacity(capacity)
+}
+
 // Calls out the lowest ticket that's left, until everyone has been called.
 fn Model.hold_lottery(edit self) {
   var crowd = replace(edit @people, [])
@@ -120,7 +130,8 @@ fn Model.ticket(self, visitor: Visitor) -> u64 {
 fn Model.answer(edit self, call: Call, visitor: Visitor) -> Standing {
   if call is :pause | :restart { @pause() }
   if call is :resume { @resume() }
-  if call is :pause | :resume | :restart { return :unknown }
+  if call is :set_capacity(capacity) { @set_capacity(capacity) }
+  if call is :pause | :resume | :restart | :set_capacity(_) { return :unknown }
   if call is :arrive and @people.all(person => person.visitor != visitor) {
     @people.push(Person { visitor, until: @now })
   }
@@ -133,7 +144,7 @@ fn Model.answer(edit self, call: Call, visitor: Visitor) -> Standing {
   }
 
   if call is :depart {
-    @remove(index, had_seat: index < @seated())
+    @remove(index, @seated())
     return :unknown
   }
 
@@ -142,10 +153,11 @@ fn Model.answer(edit self, call: Call, visitor: Visitor) -> Standing {
     return :paused(if has_position { index - @seated() + 1 } else { none })
   }
 
+  seated = @seated()
   edit person = @people[index]
-  if @now < @settings.opens_at or index >= @settings.capacity {
+  if index >= seated {
     person.until = @now + @settings.max_absence
-    return if @now < @settings.opens_at { :early } else { :waiting(index - @settings.capacity + 1) }
+    return if @now < @settings.opens_at { :early } else { :waiting(index - seated + 1) }
   }
 
   if not person.was_told { person.until = @now + @settings.invitation_time }
@@ -167,6 +179,7 @@ fn Model.counts(self) -> Counts {
 
 fn compare(edit room: Room, edit model: Model, call: Call, visitor: Visitor, now: Moment) {
   status = reply_to(edit room, call, visitor, now)
+  if call is :set_capacity(0) { return }  // It's refused, so the model hears nothing of it.
   model.move_to(now)
   expect standing(status) == model.answer(call, visitor)
   if status is :early(opens_in, delay) {
@@ -182,6 +195,8 @@ fn compare(edit room: Room, edit model: Model, call: Call, visitor: Visitor, now
   if status is :paused(_, delay) { expect delay == poll_after(model.settings, visitor, none) }
   expect room.knows(visitor) == model.people.any(person => person.visitor == visitor)
   expect room.counts(now) == model.counts()
+  expect room.settings()
+    == Settings { ..model.settings, capacity: max(model.settings.capacity, model.seated()) }
 }
 
 type Capacity = Int where 1 <= it <= 3
@@ -210,6 +225,7 @@ test "a small room agrees with the model" (
 
 test "a long, crowded run agrees with the model" {
   has_pauses = each(false, true)
+  has_changes = each(false, true)
   var rng = random.new(each(1..=3)), now = Moment.epoch()
   settings = Settings { capacity: 20, opens_at: now + 3m, session_idle: 4m }
   secret: Secret = [7; 16]
@@ -225,6 +241,12 @@ test "a long, crowded run agrees with the model" {
     compare(edit room, edit model, calls[rng.below(8)], visitor, now)
     if has_pauses and rng.below(300) == 0 {
       compare(edit room, edit model, server_calls[rng.below(5)], visitor, now)
+    }
+
+    if has_changes and rng.below(500) == 0 {
+      capacity = 1 + rng.below(40)
+      room.set_capacity(capacity, now)
+      model.set_capacity(capacity)
     }
   }
 }

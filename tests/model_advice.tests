@@ -23,7 +23,7 @@ pub fn Observer.new(settings: Settings, now: Moment) -> Observer {
 pub fn Observer.watch_until(edit self, time: Moment, in_line: Int, seated: Int) {
   seconds = (time - @watched_until).float_seconds()
   fade = (-seconds / (30.0 * 60.0)).exp()
-  @seat_time += F64(seated) * seconds
+  if seated <= @settings.capacity { @seat_time += F64(seated) * seconds }
   open_for = max(time, @settings.opens_at) - max(@watched_until, @settings.opens_at)
   @line_time = fade * @line_time + F64(in_line) * open_for.float_seconds()
   @quitters *= fade
@@ -32,9 +32,15 @@ pub fn Observer.watch_until(edit self, time: Moment, in_line: Int, seated: Int) 
 
 pub fn Observer.look_away_until(edit self, time: Moment) { @watched_until = time }
 
-pub fn Observer.see_leave(edit self, had_seat: Bool, waited: Duration) {
+pub fn Observer.see_capacity(edit self, capacity: Size) {
+  per_seat = @seat_time / latest_seats(@settings)
+  @settings.capacity = capacity
+  @seat_time = per_seat * latest_seats(@settings)
+}
+
+pub fn Observer.see_leave(edit self, had_seat: Bool, waited: Duration, seated: Int) {
   if had_seat {
-    @seat_time -= @seat_time / latest_seats(@settings)
+    if seated <= @settings.capacity { @seat_time -= @seat_time / latest_seats(@settings) }
   } else if waited >= 1m {
     @quitters += 1.0
   }

@@ -27,9 +27,11 @@ fn crowded_room(opens: Duration) -> Room {
 // Unlike the model, this allows the estimates no rounding.
 test "a restored room answers exactly as one that was paused when it was saved" {
   var rng = random.new(each(1..=10)), restarted = crowded_room(5m), paused = crowded_room(5m)
+  has_changes = each(false, true)
   server_calls: [Call; 5] = [:restart, :pause, :resume, :resume, :resume]
   for step in drawn_steps(edit rng, 0s, 2000) {
-    call = if rng.below(10) == 0 { server_calls[rng.below(5)] } else { step.call }
+    var call = if rng.below(10) == 0 { server_calls[rng.below(5)] } else { step.call }
+    if has_changes and rng.below(50) == 0 { call = :set_capacity(rng.below(7)) }
 
     // The clock sometimes steps back.
     now = at(step.time - 1s * rng.below(3))
