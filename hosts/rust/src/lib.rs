@@ -102,6 +102,12 @@ impl Front {
         Ok(self.state().room.resume(now)?)
     }
 
+    /// Gives out seats by this number from now on, and takes none away. 0 is refused with a
+    /// `stet::Error<BadCapacity>`.
+    pub fn set_capacity(&self, capacity: usize, now: SystemTime) -> Result<()> {
+        Ok(self.state().room.set_capacity(capacity, now)?)
+    }
+
     /// Saves the room, but not the new cookies that haven't come back. It returns once the file is
     /// on the disk, so call it from a thread of its own.
     pub fn save(&self, path: &Path, now: SystemTime) -> Result<()> {

@@ -72,6 +72,25 @@ fn a_million_visitors_keep_their_positions_through_a_restart() {
 }
 
 #[test]
+fn a_million_visitors_are_seated_by_one_change_and_none_is_unseated_by_the_next() {
+    let at = |seconds| SystemTime::UNIX_EPOCH + Duration::from_secs(seconds);
+    let mut room = Room::new(&Settings::with_defaults(CAPACITY, at(0)), &[7; 16], at(0)).unwrap();
+    for id in ids() {
+        room.arrive(id, at(0)).unwrap();
+    }
+
+    timed("raise to the most there can be", || room.set_capacity(1 << 56, at(1)).unwrap());
+    timed("cut to one", || room.set_capacity(1, at(2)).unwrap());
+    let mut room = timed("restart", || Room::restore(&room.save(at(3)).unwrap()).unwrap());
+    room.resume(at(3)).unwrap();
+    assert_eq!(room.counts(at(3)).unwrap(), Counts { waiting: 0, invited: VISITORS, inside: 0 });
+    assert_eq!(room.settings().unwrap().capacity, VISITORS);
+
+    timed("all of those seats lapse at once", || room.counts(at(600)).unwrap());
+    assert_eq!(room.settings().unwrap().capacity, 1);
+}
+
+#[test]
 fn a_million_requests_with_no_cookie_do_not_push_out_a_real_one() {
     let at = |seconds| SystemTime::UNIX_EPOCH + Duration::from_secs(seconds);
     let front = Front::new(&Settings::with_defaults(1, at(0)), at(0)).unwrap();
