@@ -77,6 +77,8 @@ pub type Room {
   claim @target_capacity >= 1 and @settings.capacity == max(@target_capacity, @seats.size)
   claim every method { @kept_fixed_settings(old self) }
   claim every method except [set_capacity] { @target_capacity == old @target_capacity }
+  // The estimates go by the number that was set, even while the capacity is coming down.
+  claim identical(@pace.capacity, F64(@target_capacity))
   // Everyone who is here has a deadline, and either a place in line or a seat.
   claim every visitor: Visitor {
     Int(@line.has(visitor)) + Int(@seats.has(visitor)) == Int(@deadlines.until.has(visitor))
@@ -86,12 +88,17 @@ pub type Room {
     until <= @running_until() + @longest_hold(visitor)
   }
   claim if @paused_at is some(paused_at) { paused_at <= @now and @has_nobody_overdue() }
+  // Several of the next claims take it that a call did what had fallen due, which a refused one
+  // doesn't. So they leave out `set_capacity`, which makes them itself for when it succeeds.
+  //
   // No call costs anyone their place, moves them back or lets another pass them. `depart` claims
   // the same for everyone but the visitor who departs.
-  claim every pub method except [depart] {
+  claim every pub method except [depart, set_capacity] {
     every visitor: Visitor { @was_fair_to(visitor, old self) }
   }
-  claim every pub method { @wastes_no_seat() and @has_nobody_overdue() }
+  claim every pub method except [set_capacity] {
+    @wastes_no_seat() and @has_nobody_overdue() and @gave_no_seat_beyond(@target_capacity, old self)
+  }
   // Only a visitor's own call gives them a place, a session or more time, or starts their
   // invitation's clock. The first three claim the same for everyone but the visitor who calls, and
   // `resume` does if the room wasn't paused.
@@ -99,18 +106,22 @@ pub type Room {
     every visitor: Visitor { @left_alone(visitor, old self) }
   }
   // Only `arrive` gives a place, and only `enter` begins a session.
-  claim every pub method except [arrive] {
+  claim every pub method except [arrive, set_capacity] {
     every visitor: Visitor {
       not @knows(visitor) or (old self).is_kept_until(visitor, @now)
     }
   }
-  claim every pub method except [enter] {
+  claim every pub method except [enter, set_capacity] {
     every visitor: Visitor { not @began_session_of(visitor, old self) }
   }
   // Only the server starts or ends a pause. During one, nobody is seated and nothing is learned.
   claim every method except [pause, resume] { @paused_at == old @paused_at }
   claim every pub method except [resume] {
-    not (old self).is_paused() or (@seated_nobody(old self) and identical(@pace, old @pace))
+    not (old self).is_paused()
+      or (@seated_nobody(old self) and @pace.has_learned_nothing_since(old @pace))
+  }
+  claim every pub method except [resume, set_capacity] {
+    not (old self).is_paused() or identical(@pace, old @pace)
   }
 
 // Makes an empty room. The secret decides the shuffle, so it should be sixteen fresh random bytes.
@@ -258,6 +269,22 @@ export fn Room.resume(edit self, now: Moment) {
 // Nobody loses a seat, so if more than that are in use, the capacity comes down as they come free.
 export fn Room.set_capacity(edit self, capacity: Size, now: Moment) fails BadCapacity {
   claim terminates
+  claim fails == (capacity == 0)
+  claim if fails { identical(self, old self) }
+  claim if succeeds { @now == max(old @now, now) and @target_capacity == capacity }
+  claim if succeeds { @wastes_no_seat() and @has_nobody_overdue() }
+  claim if succeeds {
+    every visitor: Visitor {
+      @was_fair_to(visitor, old self)
+        and @knows(visitor) == (old self).is_kept_until(visitor, @now)
+        and not @began_session_of(visitor, old self)
+    }
+  }
+
+  // What had fallen due goes by the old number.
+  claim if succeeds {
+    @gave_no_seat_beyond(max(old @target_capacity, capacity), old self)
+  }
 
   if capacity == 0 { fail :zero }
   @catch_up(now)
@@ -338,6 +365,7 @@ fn Room.catch_up(edit self, now: Moment) {
   claim every visitor: Visitor { @knows(visitor) == (old self).is_kept_until(visitor, @now) }
   claim every visitor: Visitor { @left_alone(visitor, old self) }
   claim @wastes_no_seat() and @has_nobody_overdue()
+  claim @gave_no_seat_beyond(@target_capacity, old self)
   claim not @is_paused() or (@seated_nobody(old self) and identical(@pace, old @pace))
 
   was_open = @is_open()
@@ -388,10 +416,12 @@ fn Room.shuffle_line(edit self) {
 fn Room.fill_seats(edit self) {
   claim @wastes_no_seat() and @only_seated_the_front(old self)
   claim identical(@pace, old @pace) and (not @is_paused() or identical(self, old self))
+  claim @seats.size <= @target_capacity or identical(@seats, old @seats)
 
   if not @is_open() or @is_paused() { return }
   while @seats.size < @settings.capacity {
     invariant @only_seated_the_front(old self)
+    invariant @seats.size <= @target_capacity or identical(@seats, old @seats)
     decreases @line.size()
 
     proof ranks_differ(@line)
@@ -403,6 +433,7 @@ fn Room.fill_seats(edit self) {
 // `last_seen` only matters for a visitor who is in line. With none, they don't count as giving up.
 fn Room.forget(edit self, visitor: Visitor, last_seen: Moment?) {
   claim @now == old @now and not @knows(visitor)
+  claim @deadlines.until.size == old @deadlines.until.size - Int((old self).knows(visitor))
   claim not @is_paused() or identical(@pace, old @pace)
   claim @line.is_without(visitor, old @line)
     and @deadlines.matches_apart_from(visitor, old @deadlines)

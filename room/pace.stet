@@ -14,7 +14,7 @@ const assumed_waiting_seconds = 3600.0
 const quick_look = 1m
 
 pub type Pace {
-  capacity: F64,
+  pub readonly capacity: F64,
   counted_until: Moment,
   // A moving average of how long a seat is held, by sessions and by unused invitations alike.
   hold_seconds: F64,
@@ -47,7 +47,15 @@ pub fn Pace.from_learned(learned: Learned, settings: Settings, now: Moment) -> P
   Pace { ..Pace(settings, now), hold_seconds, given_up, waiting_seconds }
 }
 
-pub fn Pace.set_capacity(edit self, capacity: Size) { @capacity = F64(capacity) }
+pub spec fn Pace.has_learned_nothing_since(self, was: Pace) -> Bool {
+  identical(self, Pace { ..was, capacity: @capacity })
+}
+
+pub fn Pace.set_capacity(edit self, capacity: Size) {
+  claim @has_learned_nothing_since(old self)
+
+  @capacity = F64(capacity)
+}
 
 // Records that this many were in line, and this many held seats, from the last call until now.
 pub fn Pace.pass_time(edit self, now: Moment, in_line: Size, seated: Size) {

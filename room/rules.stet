@@ -62,6 +62,13 @@ spec fn Room.wastes_no_seat(self) -> Bool {
   not @is_open() or @is_paused() or @line.size() == 0 or @seats.size == @settings.capacity
 }
 
+// If more seats than this are in use, each has been held without a break since `was`.
+spec fn Room.gave_no_seat_beyond(self, limit: Size, was: Room) -> Bool {
+  @seats.size <= limit or every visitor: Visitor {
+    not @seats.has(visitor) or (was.seats.has(visitor) and was.is_kept_until(visitor, @now))
+  }
+}
+
 // Nobody holds a place or a seat after their time has run out.
 spec fn Room.has_nobody_overdue(self) -> Bool {
   every visitor: Visitor { not @knows(visitor) or @has_until(visitor, @running_until()) }
