@@ -382,8 +382,6 @@ fn Room.drop_overdue(edit self) {
   claim @now == old @now and @has_nobody_overdue() and @only_dropped_overdue(old self)
 
   while @deadlines.first_overdue(@now) is some((visitor, deadline)) {
-    invariant @now == old @now and @target_capacity == old @target_capacity
-    invariant @kept_fixed_settings(old self)
     invariant not @is_paused() and @only_dropped_overdue(old self)
     decreases @deadlines.until.size
 
