@@ -50,7 +50,7 @@ fn main() -> Result<(), CallError> {
 
 | Setting | Default | Meaning |
 |-|-|-|
-| `capacity` | | The most sessions and open invitations, taken together |
+| `capacity` | | The most sessions and open invitations, taken together. It's the only setting that [can be changed](#changing-the-capacity) |
 | `opens_at` | | When the doors open |
 | `max_absence` | 2 min | How long a place is kept after the visitor's last call. At least twice `longest_poll`, and more if a lost poll and then a slow one are to be safe |
 | `invitation_time` | 3 min | The time to enter, from first being told. At least `max_absence` |
@@ -71,11 +71,21 @@ With a million in line, a call took about 2 µs and the room about 250 MB. The c
 
 **Two tabs that open together with no working cookie are two visitors,** since nothing anonymous tells them from two people. The browser keeps only the later cookie, and may wait behind the place or session that it lost. A reload is safe.
 
+### Changing the capacity
+Call `room.set_capacity(seats, now)`, or the Rust caller's `Front::set_capacity`, at any time. It first does whatever has fallen due, by the old number. From then on, seats are given out by the new one.
+- **Added seats** go to the front of the line, in order: at once if the room is open and running, and otherwise as soon as it is.
+- **A cut takes nobody's seat.** If more seats are in use than you set, the capacity comes down as they come free, and nobody is given one until fewer than your number are in use. Those who already have a seat may still enter, and a session has no longest length, so the load falls gradually. To stop it at once, `pause`. `room.settings()` has the capacity as it stands on the way down.
+- **Estimated waits** go by the new number at once, and keep what they've learned. They don't allow for the time that a cut takes, so until it's over they're too short for those near the front.
+- **0 is refused** with `BadCapacity::Zero`, and the room is left exactly as it was.
+- **A save keeps the change,** even a cut that isn't over, so save soon after one. Saves from before there was a `set_capacity` still restore. That older version refuses one that's made partway through a cut, as `Damaged`.
+
+With a million in line, seating them all in one change took 0.5 s.
+
 ### Outages
 Call `pause` when an outage begins, and `resume` once visitors can reach you again. Pausing first does whatever has fallen due, so it doesn't bring back anyone who has already run out of time.
 - In a pause nothing lapses, nobody is given a seat and no session begins. Everyone who has a place or a seat is told `Paused`, even if they were inside. It has a position for those in line, once the opening time has come.
 - Arrivals, departures and counts still work, and the opening time doesn't move.
-- On resuming, everyone has the time that they had left, or `max_absence` if that's more, and each position has the estimate that it had.
+- On resuming, everyone has the time that they had left, or `max_absence` if that's more, and each position has the estimate that it had, unless you changed the capacity.
 
 If the room isn't paused, an outage counts as everyone's absence. It then costs no places if it's at most `max_absence` less twice `longest_poll`, which is **60 s** by default. That allows for one gap between polls on each side of it, so have the page retry a failed poll within `longest_poll`. With the defaults, one of 75 s costs a few places, one of 90 s about a quarter of them, and one of 2 minutes all. Invitations and sessions run down during such an outage too.
 
@@ -88,6 +98,7 @@ If the room isn't paused, an outage counts as everyone's absence. It then costs 
 - Someone who arrived since is `Unknown`, and starts again at the back. If they had come early and the doors have now opened, they've missed the shuffle.
 - A position may be further back than the last one that was shown, and someone who was invited or let in since may be back in line.
 - Someone who left or signed out since has their place or seat again, and their cookie works, until it lapses.
+- A capacity that was set since has to be set again.
 
 **Save every 10 seconds or so,** since a crash loses the arrivals of up to that long. For a planned restart, stop taking requests and then save, and nothing is lost.
 
@@ -97,7 +108,9 @@ The Rust caller's `Front::save` does that, and `Front::restore` starts from its 
 
 ## What's proved
 These hold for any settings, calls and times, including the calls on a restored room, whatever bytes it came from. [room/rules.stet](room/rules.stet) has the exact terms.
-- Sessions and open invitations together never exceed capacity, and there are none before opening. A visitor who is told `Invited` or `Inside` holds one of those seats.
+- Sessions and open invitations together never exceed capacity, and there are none before opening. A visitor who is told `Invited` or `Inside` holds one of those seats. The capacity is the number that was last set, or, while a cut leaves more seats in use than that, the number still in use.
+- Nobody is given a seat beyond the number that was last set. For the call that changes it, which first does what had fallen due, that's proved only of the higher of the old and new numbers.
+- A change of capacity is refused only if it's 0, and then changes nothing. No other setting ever changes.
 - No call, a reload included, takes away a place, an invitation or a session before its time, except that visitor's own `depart`. Each `Early` or `Waiting` reply keeps the place for `max_absence`, which is at least twice its `poll_after`. The first reply that tells of a seat keeps it for at least as long, in case that reply is lost.
 - A position is the visitor's true place in line. Once the doors are open, it never rises while they keep that place.
 - Nobody passes a visitor who still has a place, whether or not that visitor is polling. So reloading can't improve a place. The one exception is the shuffle, which only reorders those who came early.
@@ -106,9 +119,9 @@ These hold for any settings, calls and times, including the calls on a restored 
 - While the room is running, a place lasts exactly `max_absence` from its visitor's last call. An invitation lasts exactly `invitation_time` from the first reply that tells of it, however they poll. A session lasts `session_idle` from their last call, or until its invitation would have lapsed if that's later. No other visitor's call changes those times.
 - However long a pause lasts, nothing lapses in it, nobody is given a seat, and no session begins. Everyone who has a place or a seat is told `Paused`, and no call changes the time that they have left. On resuming they have exactly that time, or `max_absence` if that's more.
 - Nothing that happens during a pause changes what the estimates have learned.
-- A restored room is paused. Apart from that pause, a room that's rebuilt from what goes into a save has the same settings, secret, positions, seats and deadlines. The bytes in between are only tested.
+- A restored room is paused. Apart from that pause, a room that's rebuilt from what goes into a save has the same settings, number of seats last set, secret, positions, seats and deadlines. The bytes in between are only tested.
 - `poll_after` is between `shortest_poll` and `longest_poll`. It aims at a quarter of the estimated wait, or at `longest_poll` if that's less, the doors are shut or the room is paused. It's at most a quarter under that aim, and only over it to reach `shortest_poll`.
-- After every call that's told the time, nobody whose time has run out holds a place or a seat, and once the doors are open nobody waits while a seat is free, unless the room is paused.
+- After every call that's told the time and isn't refused, nobody whose time has run out holds a place or a seat, and once the doors are open nobody waits while a seat is free, unless the room is paused.
 - No call loops forever, and no index or sum in the library's own code can panic. That doesn't cover running out of memory, or a deliberate `panic`. The library has none, and its sorted map only panics when memory runs out.
 
 ## What's only tested
@@ -117,7 +130,8 @@ These hold for any settings, calls and times, including the calls on a restored 
 - The estimated wait, which is a forecast. [tests/forecast.tests](tests/forecast.tests) compares first estimates with real waits of over five minutes, for 3,000 visitors and 200 seats.
   - If `typical_session` is right, the median wait is within a tenth of its estimate, even if half of the early or the late visitors take a quick look and leave, or half of the early ones leave after three minutes. If everyone gives up within an hour, it's up to a fifth shorter. In the demo, nine in ten waits are within about a quarter.
   - If `typical_session` is out by a factor of three, so are the estimates at opening. Half an hour later, they have recovered from a guess that was too short, but only partly from one that was too long.
-  - It assumes that people give up at a steady rate after their first minute with a position. If many leave together later than that, or lose their places in an outage with no pause, the estimates are too short for a while.
+  - If the 200 seats become 400, 100 or 20, the median wait of a patient crowd that comes afterward is within 15% of its estimate.
+  - It assumes that people give up at a steady rate after their first minute with a position. If many leave together later than that, or lose their places in an outage with no pause, the estimates are too short for a while. If the wait outlasts most people's patience, they're too long.
   - It learns nothing before opening, so the estimates at opening assume that everyone stays, and are too long if many then leave.
 - How long an outage can be before it costs places, if the room isn't paused.
 - That every save is accepted, and that the restored room answers every call exactly as the saved one would have if paused. [Drawn runs](tests/outage.tests) compare the two, and check that a pause's length changes no later reply or estimate.
