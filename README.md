@@ -107,21 +107,37 @@ With a million in line, a save was 53 MB and took about 0.15 s, restoring took 0
 The Rust caller's `Front::save` does that, and `Front::restore` starts from its file, which only its owner can read. It writes `NAME.*.tmp` beside the file and then renames that, so a crash leaves the last good save, and perhaps a draft that you can delete. New cookies that haven't come back aren't saved, and a pause gives them no more time.
 
 ## What's proved
-These hold for any settings, calls and times, including the calls on a restored room, whatever bytes it came from. [room/rules.stet](room/rules.stet) has the exact terms.
-- Sessions and open invitations together never exceed capacity, and there are none before opening. A visitor who is told `Invited` or `Inside` holds one of those seats. The capacity is the number that was last set, or, while a cut leaves more seats in use than that, the number still in use.
-- Nobody is given a seat beyond the number that was last set. For the call that changes it, which first does what had fallen due, that's proved only of the higher of the old and new numbers.
-- A change of capacity is refused only if it's 0, and then changes nothing. No other setting ever changes.
-- No call, a reload included, takes away a place, an invitation or a session before its time, except that visitor's own `depart`. Each `Early` or `Waiting` reply keeps the place for `max_absence`, which is at least twice its `poll_after`. The first reply that tells of a seat keeps it for at least as long, in case that reply is lost.
+These hold for any settings, calls and times. They hold in a restored room too, whatever bytes it came from, but only from the save on, since [what happened after it is lost](#restarts). A *seat* is a session or an open invitation. [room/rules.stet](room/rules.stet) has the exact terms.
+
+**Seats**
+- The seats in use never exceed the capacity, and there are none before opening. The capacity is the number that you last set, or the number still in use while a cut leaves more than that.
+- Nobody is given a seat beyond the number that you last set. For `set_capacity` itself, that's proved only of the higher of the old and new numbers, since it first does what had fallen due.
+- A visitor who is told `Invited` or `Inside` holds a seat.
+- Only a visitor's own `enter` begins their session. With an open invitation it always does, unless the room is paused.
+- `set_capacity` gives `BadCapacity` only for 0, and then changes nothing. No other setting ever changes.
+
+**The line**
+- Only a visitor's own `arrive` gives them a place.
 - A position is the visitor's true place in line. Once the doors are open, it never rises while they keep that place.
-- Nobody passes a visitor who still has a place, whether or not that visitor is polling. So reloading can't improve a place. The one exception is the shuffle, which only reorders those who came early.
+- Nobody passes a visitor who still has a place, whether or not that visitor is polling. So reloading can't improve a place, and added seats go to the front. The one exception is the shuffle, which only reorders those who came early.
 - Which of two early visitors goes first depends only on their ids and the secret that you gave, and not on when they came or how they reloaded.
-- Only a visitor's own `arrive` gives them a place, and only their own `enter` begins their session. An `enter` with an open invitation always does, unless the room is paused.
-- While the room is running, a place lasts exactly `max_absence` from its visitor's last call. An invitation lasts exactly `invitation_time` from the first reply that tells of it, however they poll. A session lasts `session_idle` from their last call, or until its invitation would have lapsed if that's later. No other visitor's call changes those times.
-- However long a pause lasts, nothing lapses in it, nobody is given a seat, and no session begins. Everyone who has a place or a seat is told `Paused`, and no call changes the time that they have left. On resuming they have exactly that time, or `max_absence` if that's more.
-- Nothing that happens during a pause changes what the estimates have learned.
-- A restored room is paused. Apart from that pause, a room that's rebuilt from what goes into a save has the same settings, number of seats last set, secret, positions, seats and deadlines. The bytes in between are only tested.
-- `poll_after` is between `shortest_poll` and `longest_poll`. It aims at a quarter of the estimated wait, or at `longest_poll` if that's less, the doors are shut or the room is paused. It's at most a quarter under that aim, and only over it to reach `shortest_poll`.
-- After every call that's told the time and isn't refused, nobody whose time has run out holds a place or a seat, and once the doors are open nobody waits while a seat is free, unless the room is paused.
+
+**Time**
+- No call, a reload included, takes away a place or a seat before its time, except that visitor's own `depart`.
+- While the room is running, these times are exact, and no other visitor's call changes them:
+  - A place lasts `max_absence` from its visitor's last call, which is at least twice that reply's `poll_after`.
+  - An invitation lasts `invitation_time` from the first reply that tells of it, however they poll. That's at least `max_absence`, in case the reply is lost.
+  - A session lasts `session_idle` from their last call, or until its invitation would have lapsed if that's later.
+- After each call that's told the time, apart from `save` and a refused call, everyone whose time has run out is gone. And if the room is open and running, nobody is left waiting while a seat is free.
+- `poll_after` is between `shortest_poll` and `longest_poll`. It aims at a quarter of the estimated wait, up to `longest_poll`. Before opening and in a pause, it aims at `longest_poll`. It's at most a quarter under its aim, and only over it to reach `shortest_poll`.
+
+**Pauses and restarts**
+- However long a pause lasts, nothing lapses in it, nobody is given a seat, and no session begins. Everyone who has a place or a seat is told `Paused`, and keeps the time that they had left. On resuming they have exactly that time, or `max_absence` if that's more.
+- No call during a pause changes what the estimates have learned. That they don't count the pause's length afterward is only tested.
+- A restored room is paused.
+- A restored room has everyone where they were at the save, but only one step of that is proved: if a room is rebuilt from what goes into a save, it has the same settings, number of seats last set, secret, positions, seats and deadlines. It's only tested that the bytes carry all that, that every save is accepted, and that the pause begins at the time of the save, so that nobody lapses after it.
+
+**Crashes**
 - No call loops forever, and no index or sum in the library's own code can panic. That doesn't cover running out of memory, or a deliberate `panic`. The library has none, and its sorted map only panics when memory runs out.
 
 ## What's only tested
