@@ -23,6 +23,7 @@
 17. **Seats are given out by the last number that the server set,** and added ones go to the front of the line, in order.
 18. **A refused change of capacity leaves the room exactly as it was,** and still usable.
 19. **A restored room goes by the last capacity that was set before its save,** even if it hadn't yet come down to it.
+20. **After a save succeeds, I get that room back,** whether I restore by a link or by the file that it leads to.
 
 Whatever happened after a save is lost, so in a restored room these rules hold from the save, and not from what a visitor was told after it.
 

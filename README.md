@@ -106,6 +106,8 @@ With a million in line, a save was 53 MB and took about 0.15 s, restoring took 0
 
 The Rust caller's `Front::save` does that, and `Front::restore` starts from its file, which only its owner can read. It writes `NAME.*.tmp` beside the file and then renames that, so a crash leaves the last good save, and perhaps a draft that you can delete. New cookies that haven't come back aren't saved, and a pause gives them no more time.
 
+If the path is a symbolic link, a save replaces the file that it leads to, through any number of links, or makes that file if it's missing. The draft goes beside that file, and the links are left alone. If they loop, or lead into a missing folder, the save fails and changes nothing. Whoever can change a link chooses which file is replaced, so keep links in folders that only you can write.
+
 ## What's proved
 These hold for any settings, calls and times. They hold in a restored room too, whatever bytes it came from, but only from the save on, since [what happened after it is lost](#restarts). A *seat* is a session or an open invitation. [room/rules.stet](room/rules.stet) has the exact terms.
 
@@ -152,7 +154,7 @@ These hold for any settings, calls and times. They hold in a restored room too, 
 - How long an outage can be before it costs places, if the room isn't paused.
 - That every save is accepted, and that the restored room answers every call exactly as the saved one would have if paused. [Drawn runs](tests/outage.tests) compare the two, and check that a pause's length changes no later reply or estimate.
 - That a save is refused if it's cut short, lengthened or has a bit flipped. Wider damage is left to a 64-bit checksum.
-- The Rust caller, including many threads at once, its save file, and all that it does with a first request. [Drawn runs](hosts/rust/tests/strangers.rs) check that nobody's position or estimate is changed by a client that never brings a cookie back, or by a quick reload after a lost reply. Another test reads the file while saves are being written, but none cuts the power.
+- The Rust caller, including many threads at once, its save file, and all that it does with a first request. [Drawn runs](hosts/rust/tests/strangers.rs) check that nobody's position or estimate is changed by a client that never brings a cookie back, or by a quick reload after a lost reply. Another test reads the file while saves are being written, but none cuts the power. Saves [by links](hosts/rust/tests/links.rs) are compared with what a plain write would change.
 - That bad settings are refused, which `Room::new` checks at run time.
 
 Every part of every reply is also compared with a [slow model](tests/model.tests), which shares none of the library's logic. It uses the same formula for the estimate, so it checks the bookkeeping and not the forecast.

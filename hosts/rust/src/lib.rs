@@ -5,7 +5,7 @@ mod new_ids;
 mod private_file;
 
 use new_ids::NewIds;
-use std::fs::{self, File};
+use std::fs::File;
 use std::sync::{Mutex, MutexGuard};
 use std::{error::Error, io::Read, path::Path, time::SystemTime};
 use stet_waiting_room::{Counts, Room, Settings, Status};
@@ -41,7 +41,7 @@ impl Front {
     /// Starts from a file that `save` wrote. The room is paused until `resume`. A save that's
     /// refused gives a `stet::Error<BadSave>`, and a file that can't be read an `io::Error`.
     pub fn restore(path: &Path) -> Result<Front> {
-        Front::with_room(Room::restore(&fs::read(path)?)?)
+        Front::with_room(Room::restore(&private_file::read(path)?)?)
     }
 
     fn with_room(room: Room) -> Result<Front> {
