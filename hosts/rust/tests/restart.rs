@@ -1,0 +1,51 @@
+//! Follows README.md's steps for a planned restart.
+
+mod common;
+
+use common::{at, counts, first_visit, position};
+use front::Front;
+use std::path::{Path, PathBuf};
+use stet_waiting_room::Settings;
+
+fn readme_steps() -> Vec<&'static str> {
+    vec!["Stop taking requests", "Save", "Restore", "Take requests again", "Resume"]
+}
+
+struct Server {
+    front: Front,
+    path: PathBuf,
+    takes_requests: bool,
+}
+
+impl Server {
+    fn new(test: &str, capacity: usize) -> Server {
+        let front = Front::new(&Settings::with_defaults(capacity, at(0)), at(0)).unwrap();
+        let path = Path::new(env!("CARGO_TARGET_TMPDIR")).join(format!("{test}.save"));
+        Server { front, path, takes_requests: true }
+    }
+
+    fn follow(&mut self, step: &str, seconds: u64) {
+        match step {
+            "Stop taking requests" => self.takes_requests = false,
+            "Save" => self.front.save(&self.path, at(seconds)).unwrap(),
+            "Restore" => self.front = Front::restore(&self.path).unwrap(),
+            "Take requests again" => self.takes_requests = true,
+            "Resume" => self.front.resume(at(seconds)).unwrap(),
+            _ => panic!("how does a server follow {step:?}?"),
+        }
+    }
+}
+
+#[test]
+fn waiting_for_slow_requests_before_the_save_loses_nobody() {
+    let mut server = Server::new("slow_requests", 200);
+    let cookies: Vec<String> = (0..3000).map(|_| first_visit(&server.front, 0)).collect();
+    let mut now = 0;
+    for step in readme_steps() {
+        now += if step == "Save" { 121 } else { 0 };
+        server.follow(step, now);
+    }
+
+    assert_eq!(server.front.counts(at(now)).unwrap(), counts(2800, 0, 200));
+    assert_eq!(position(server.front.poll(&cookies[2999], at(now)).unwrap()), Some(2800));
+}
