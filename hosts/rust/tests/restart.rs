@@ -5,7 +5,7 @@ mod common;
 use common::{at, counts, first_visit, position};
 use front::Front;
 use std::path::{Path, PathBuf};
-use stet_waiting_room::Settings;
+use stet_waiting_room::{Settings, Status};
 
 fn readme_steps() -> Vec<&'static str> {
     vec!["Stop taking requests", "Save", "Restore", "Take requests again", "Resume"]
@@ -48,4 +48,38 @@ fn waiting_for_slow_requests_before_the_save_loses_nobody() {
 
     assert_eq!(server.front.counts(at(now)).unwrap(), counts(2800, 0, 200));
     assert_eq!(position(server.front.poll(&cookies[2999], at(now)).unwrap()), Some(2800));
+}
+
+#[test]
+fn however_long_each_step_takes_everyone_keeps_what_they_had() {
+    let (steps, lengths) = (readme_steps(), [0, 121, 24 * 3600]);
+    for choice in 0..lengths.len().pow(steps.len() as u32 - 1) {
+        // Ann is inside, Bob is invited, Cat's turn has come unheard, and Dan is in line.
+        let mut server = Server::new("any_lengths", 1);
+        let [ann, bob, cat, dan] = [0; 4].map(|_| first_visit(&server.front, 0));
+        server.front.set_capacity(3, at(0)).unwrap();
+        server.front.poll(&bob, at(0)).unwrap();
+
+        // Someone new arrives before each step, if they can.
+        let (mut line, mut now) = (vec![dan], 0);
+        for (index, step) in steps.iter().enumerate() {
+            if index > 0 {
+                now += lengths[choice / lengths.len().pow(index as u32 - 1) % lengths.len()];
+            }
+            if server.takes_requests {
+                line.push(first_visit(&server.front, now));
+            }
+            server.follow(step, now);
+        }
+
+        assert!(server.takes_requests);
+        assert_eq!(server.front.counts(at(now)).unwrap(), counts(line.len(), 2, 1));
+        let poll = |cookie| server.front.poll(cookie, at(now + 120)).unwrap();
+        assert_eq!(poll(&ann), Status::Inside { until: at(now + 120 + 900) });
+        assert_eq!(poll(&bob), Status::Invited { until: at(now + 180) });
+        assert_eq!(poll(&cat), Status::Invited { until: at(now + 120 + 180) });
+        for (ahead, cookie) in line.iter().enumerate() {
+            assert_eq!(position(poll(cookie)), Some(ahead + 1));
+        }
+    }
 }
