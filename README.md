@@ -100,13 +100,24 @@ If the room isn't paused, an outage counts as everyone's absence. It then costs 
 - Someone who left or signed out since has their place or seat again, and their cookie works, until it lapses.
 - A capacity that was set since has to be set again.
 
-**Save every 10 seconds or so,** since a crash loses the arrivals of up to that long. For a planned restart, stop taking requests and then save, and nothing is lost.
+**Save every 10 seconds or so,** since a crash loses the arrivals of up to that long. For a planned restart, follow [the steps below](#a-planned-restart).
 
 With a million in line, a save was 53 MB and took about 0.15 s, restoring took 0.4 s, and resuming took 0.8 s. Other calls wait while a save's bytes are made, so write them out after you've released your lock.
 
 The Rust caller's `Front::save` does that, and `Front::restore` starts from its file, which only its owner can read. It writes `NAME.*.tmp` beside the file and then renames that, so a crash leaves the last good save, and perhaps a draft that you can delete. New cookies that haven't come back aren't saved, and a pause gives them no more time.
 
 If the path is a symbolic link, a save replaces the file that it leads to, through any number of links, or makes that file if it's missing. The draft goes beside that file, and the links are left alone. If they loop, or lead into a missing folder, the save fails and changes nothing. Whoever can change a link chooses which file is replaced, so keep links in folders that only you can write.
+
+### A planned restart
+These steps lose nobody's place or seat, however long each takes.
+1. **Pause** the room, while visitors can still reach you. Without that, the time until the save counts as everyone's absence, and two minutes of it empty the line.
+2. **Stop taking requests,** and wait for those under way to finish. Whoever arrives until then gets a place.
+3. **Save,** and try again if it fails. Once it has succeeded, stop the old process, so that it can't replace a later save.
+4. **Restore** in the new process. The room is still paused.
+5. **Take requests again.** Visitors are told `Paused`.
+6. **Resume** once they can reach you.
+
+Someone whose new cookie hadn't come back by step 2 has no place yet, and is given another cookie.
 
 ## What's proved
 These hold for any settings, calls and times. They hold in a restored room too, whatever bytes it came from, but only from the save on, since [what happened after it is lost](#restarts). A *seat* is a session or an open invitation. [room/rules.stet](room/rules.stet) has the exact terms.
@@ -152,6 +163,7 @@ These hold for any settings, calls and times. They hold in a restored room too, 
   - It assumes that people give up at a steady rate after their first minute with a position. If many leave together later than that, or lose their places in an outage with no pause, the estimates are too short for a while. If the wait outlasts most people's patience, they're too long.
   - It learns nothing before opening, so the estimates at opening assume that everyone stays, and are too long if many then leave.
 - How long an outage can be before it costs places, if the room isn't paused.
+- That a planned restart loses nothing. [A test](hosts/rust/tests/restart.rs) reads the steps from this page, and follows them with gaps of up to a day.
 - That every save is accepted, and that the restored room answers every call exactly as the saved one would have if paused. [Drawn runs](tests/outage.tests) compare the two, and check that a pause's length changes no later reply or estimate.
 - That a save is refused if it's cut short, lengthened or has a bit flipped. Wider damage is left to a 64-bit checksum.
 - The Rust caller, including many threads at once, its save file, and all that it does with a first request. [Drawn runs](hosts/rust/tests/strangers.rs) check that nobody's position or estimate is changed by a client that never brings a cookie back, or by a quick reload after a lost reply. Another test reads the file while saves are being written, but none cuts the power. Saves [by links](hosts/rust/tests/links.rs) are compared with what a plain write would change.

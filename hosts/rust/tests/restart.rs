@@ -2,13 +2,18 @@
 
 mod common;
 
-use common::{at, counts, first_visit, position};
+use common::{at, counts, first_visit, position, visit};
 use front::Front;
 use std::path::{Path, PathBuf};
 use stet_waiting_room::{Settings, Status};
 
+/// The words in bold that begin each numbered step.
 fn readme_steps() -> Vec<&'static str> {
-    vec!["Stop taking requests", "Save", "Restore", "Take requests again", "Resume"]
+    let readme = include_str!("../../../README.md");
+    let (_, section) = readme.split_once("### A planned restart").unwrap();
+    let lines = section.lines().take_while(|line| !line.starts_with('#'));
+    let steps = lines.filter(|line| line.starts_with(char::is_numeric));
+    steps.map(|step| step.split("**").nth(1).unwrap().trim_end_matches([',', '.'])).collect()
 }
 
 struct Server {
@@ -26,6 +31,7 @@ impl Server {
 
     fn follow(&mut self, step: &str, seconds: u64) {
         match step {
+            "Pause" => self.front.pause(at(seconds)).unwrap(),
             "Stop taking requests" => self.takes_requests = false,
             "Save" => self.front.save(&self.path, at(seconds)).unwrap(),
             "Restore" => self.front = Front::restore(&self.path).unwrap(),
@@ -48,6 +54,21 @@ fn waiting_for_slow_requests_before_the_save_loses_nobody() {
 
     assert_eq!(server.front.counts(at(now)).unwrap(), counts(2800, 0, 200));
     assert_eq!(position(server.front.poll(&cookies[2999], at(now)).unwrap()), Some(2800));
+}
+
+#[test]
+fn someone_who_arrives_between_the_pause_and_the_save_keeps_their_place() {
+    let mut server = Server::new("arrival_in_pause", 1);
+    let (ann, bob) = (first_visit(&server.front, 0), first_visit(&server.front, 10));
+    server.follow("Pause", 20);
+    let cat = first_visit(&server.front, 100);
+    server.follow("Save", 300);
+    server.follow("Restore", 400);
+    server.follow("Resume", 400);
+
+    assert_eq!(position(server.front.poll(&bob, at(401)).unwrap()), Some(1));
+    assert_eq!(position(server.front.poll(&cat, at(401)).unwrap()), Some(2));
+    assert_eq!(visit(&server.front, &ann, 401), Status::Inside { until: at(1301) });
 }
 
 #[test]
