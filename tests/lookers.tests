@@ -1,7 +1,8 @@
 // Someone who only takes a look, and never hears of a seat, shortens nobody's estimate.
 
-import waiting_room { Visitor }
-import ./helpers { ann, at, bob, counts, dan, empty_room }
+import random
+import waiting_room { Room, Status, Visitor }
+import ./helpers { Call, ann, at, bob, counts, dan, empty_room, reply_to }
 
 // Returns the estimate of position 800, three minutes after 200 seats opened to 1,000 who stay.
 fn estimate_after_crowd(lookers: Size) -> Duration {
@@ -60,4 +61,58 @@ test "the unheard turn of someone who had waited a minute counts as a seat that 
   if each(false, true) { room.depart(dan, at(180s)) }
   _ = room.arrive(ann, at(181s))
   expect room.arrive(bob, at(181s)) is :waiting(1, wait, _) and wait == 555s
+}
+
+// What a visitor would be told if they came now, and any pause ended.
+fn would_be_told(room: Room, visitor: Visitor, now: Moment) -> Status {
+  var trial = copy room
+  trial.resume(now)
+  trial.arrive(visitor, now)
+}
+
+// The estimate that position 20 would have, which is none before opening.
+fn estimate_far_back(room: Room, now: Moment) -> Duration? {
+  var trial = copy room
+  trial.resume(now)
+  for id in 100..130 {
+    if trial.arrive(Visitor(id), now) is :waiting(20, wait, _) { return wait }
+  }
+
+  none
+}
+
+// Visitors 0 to 7 only ever look. The rest call at every step until they sign out, and that's the
+// only thing here that may shorten an estimate.
+test "whenever lookers come and however they leave, no estimate falls" {
+  var rng = random.new(each(1..=40))
+  opens = 1s * rng.below(200)
+  var room = empty_room(1 + rng.below(3), opens), now = at(0s), estimate = 0s
+  var look_ends = Map<Visitor, Moment>()
+  server_calls: [Call; 5] = [:pause, :restart, :resume, :resume, :resume]
+  for _ in 0..300 {
+    now += 1s * rng.below(20)
+    _ = room.counts(now)
+    for id in 8..12 { _ = room.enter(Visitor(id), now) }
+
+    looker = Visitor(rng.below(8))
+    stayer = Visitor(8 + rng.below(4))
+    has_turn = would_be_told(room, looker, now) is :invited(_)
+    if not room.knows(looker) { look_ends[looker] = max(now, at(opens)) + 1m }
+    is_looking = now < look_ends[looker]
+    match rng.below(8) {
+      0..=2 => if is_looking and not has_turn { _ = room.arrive(looker, now) }
+      3 | 4 => if is_looking or has_turn { room.depart(looker, now) }
+      5 => _ = reply_to(edit room, server_calls[rng.below(5)], looker, now)
+      6 => _ = room.arrive(stayer, now)
+      else => {
+        expect (estimate_far_back(room, now) else 0s) >= estimate
+        room.depart(stayer, now)
+        estimate = 0s
+      }
+    }
+
+    latest = estimate_far_back(room, now) else 0s
+    expect latest >= estimate
+    estimate = latest
+  }
 }

@@ -57,8 +57,23 @@ fn Model.seated(self) -> Int {
 fn Model.remove(edit self, index: Size, seated: Int) {
   person = @people.remove(index)
   if not @is_paused {
-    @observer.see_leave(index < seated, person.waited_when_seen, seated)
+    @observer.see_leave(index < seated, person.was_told, person.waited_when_seen, seated)
   }
+}
+
+// Signing out of the line shows that they waited until now. After their turn has come, it doesn't.
+fn Model.sign_out(edit self, index: Size) {
+  seated = @seated()
+  edit person = @people[index]
+  if index >= seated {
+    person.waited_when_seen = person.waited
+  } else {
+    // A deadline that was cut short by the end of time makes the silence seem that much longer.
+    silence = @now - (person.until - @settings.max_absence)
+    person.waited_when_seen = min(person.waited_when_seen, person.waited - silence)
+  }
+
+  @remove(index, seated)
 }
 
 fn Model.move_to(edit self, time: Moment) {
@@ -137,16 +152,13 @@ fn Model.answer(edit self, call: Call, visitor: Visitor) -> Standing {
   }
 
   index = @people.find_where(person => person.visitor == visitor) else return :unknown
-
-  // A poll at the very moment of resuming gains no time, so it isn't taken as coming back.
-  if call is :depart or @resumed_at != @now {
-    @people[index].waited_when_seen = @people[index].waited
-  }
-
   if call is :depart {
-    @remove(index, @seated())
+    @sign_out(index)
     return :unknown
   }
+
+  // A poll at the very moment of resuming gains no time, so it isn't taken as coming back.
+  if @resumed_at != @now { @people[index].waited_when_seen = @people[index].waited }
 
   if @is_paused {
     has_position = @now >= @settings.opens_at and index >= @seated()

@@ -38,10 +38,18 @@ pub fn Observer.see_capacity(edit self, capacity: Size) {
   @seat_time = per_seat * latest_seats(@settings)
 }
 
-pub fn Observer.see_leave(edit self, had_seat: Bool, waited: Duration, seated: Int) {
+pub fn Observer.see_leave(
+  edit self,
+  had_seat: Bool,
+  was_told: Bool,
+  waited: Duration,
+  seated: Int,
+) {
+  only_looked = waited < 1m
+  if only_looked and not was_told { return }
   if had_seat {
     if seated <= @settings.capacity { @seat_time -= @seat_time / latest_seats(@settings) }
-  } else if waited >= 1m {
+  } else {
     @quitters += 1.0
   }
 }
