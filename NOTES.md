@@ -24,6 +24,7 @@
 18. **A refused change of capacity leaves the room exactly as it was,** and still usable.
 19. **A restored room goes by the last capacity that was set before its save,** even if it hadn't yet come down to it.
 20. **After a save succeeds, I get that room back,** whether I restore by a link or by the file that it leads to.
+21. **People who only took a look, and never heard of a seat, don't shorten my estimate,** whenever they came and however they left.
 
 Whatever happened after a save is lost, so in a restored room these rules hold from the save, and not from what a visitor was told after it.
 
@@ -51,4 +52,5 @@ And also:
 - A seat that had fallen due before a change of capacity is given out by the old number, even if no call had come to do it.
 - While the capacity is coming down, the estimates learn nothing new about how long a seat is held.
 - The estimated wait can rise as well as fall.
-- Someone who leaves the line, or stops polling, only counts as giving up if they've been in it for a minute with the doors open and the room running, so a crowd that only takes a look doesn't shorten the estimates of those who stay.
+- Someone only took a look if their last call in line came before they'd been in it for a minute with the doors open and the room running. A sign-out is such a call, unless their turn had already come. Anyone else who leaves the line, or stops polling, counts as giving up.
+- A turn that's never heard of only counts as a seat that came free if its visitor did more than take a look, and has polled since any pause. The time for which it kept the seat counts either way. An invitation that was told of always counts, used or not.

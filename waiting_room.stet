@@ -196,7 +196,11 @@ export fn Room.depart(edit self, visitor: Visitor, now: Moment) {
   claim every other: Visitor { other == visitor or @was_fair_to(other, old self) }
 
   @catch_up(now)
-  @forget(visitor, last_seen: @now)
+
+  // Someone whose turn has come unheard was last seen in line at their last poll.
+  missed_turn = @seats.get(visitor) == some(:reserved)
+  last_seen: Moment? = if missed_turn { @renewed_at(@deadlines.until[visitor]) } else { @now }
+  @forget(visitor, last_seen)
   @fill_seats()
 }
 
@@ -387,13 +391,17 @@ fn Room.drop_overdue(edit self) {
 
     @pace.pass_time(deadline, @line.size(), @seats.size)
     proof ranks_differ(@line)
-
-    // Someone whose time still runs from a pause's end may have left because of the pause.
-    renewed_at = deadline - @settings.max_absence
-    @forget(visitor, last_seen: if @resumed_at == renewed_at { none } else { renewed_at })
+    @forget(visitor, last_seen: @renewed_at(deadline))
   }
 
   @pace.pass_time(@now, @line.size(), @seats.size)
+}
+
+// When the visitor last called, if their place has this deadline. It's none for someone whose time
+// still runs from a pause's end, since they may have left because of the pause.
+fn Room.renewed_at(self, deadline: Moment) -> Moment? {
+  time = deadline - @settings.max_absence
+  if @resumed_at == time { none } else { time }
 }
 
 fn Room.shuffle_line(edit self) {
@@ -428,7 +436,8 @@ fn Room.fill_seats(edit self) {
   }
 }
 
-// `last_seen` only matters for a visitor who is in line. With none, they don't count as giving up.
+// `last_seen` only matters for a visitor who hasn't been told of a seat. With none, the estimates
+// learn nothing from their leaving.
 fn Room.forget(edit self, visitor: Visitor, last_seen: Moment?) {
   claim @now == old @now and not @knows(visitor)
   claim @deadlines.until.size == old @deadlines.until.size - Int((old self).knows(visitor))
@@ -441,15 +450,16 @@ fn Room.forget(edit self, visitor: Visitor, last_seen: Moment?) {
 
   arrived_at = @deadlines.remove(visitor)
   seated = @seats.size
-  had_seat = @seats.swap_remove(visitor) is not none
+  seat = @seats.swap_remove(visitor)
   @settings.capacity = max(@target_capacity, @seats.size)
   @line.leave(visitor)
 
   if @is_paused() { return }
-  if had_seat {
+  if seat is some(:invited | :inside) {
     @pace.note_seat_freed(seated)
   } else if arrived_at is some(first) and last_seen is some(last) {
-    @pace.note_given_up(stayed: last - max(first, @settings.opens_at))
+    stayed = last - max(first, @settings.opens_at)
+    if seat is none { @pace.note_given_up(stayed) } else { @pace.note_turn_missed(seated, stayed) }
   }
 }
 

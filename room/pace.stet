@@ -10,7 +10,8 @@ const memory_seconds = 1800.0
 const assumed_waiting_seconds = 3600.0
 
 // Many visitors take a look and leave at once, which says nothing of the patience of those who
-// stay. So someone who was here for less time than this isn't counted as giving up.
+// stay, or of how long a seat is held. So someone who was in line for less time than this isn't
+// counted as giving up, or as freeing a seat that they never heard of.
 const quick_look = 1m
 
 pub type Pace {
@@ -83,6 +84,12 @@ pub fn Pace.note_seat_freed(edit self, seated: Size) {
 // Records that someone left the line, whose last call was this long after they had a position.
 pub fn Pace.note_given_up(edit self, stayed: Duration) {
   if stayed >= quick_look { @given_up += 1.0 }
+}
+
+// Records that one of this many seats came free before its visitor heard of it. Their last call in
+// line was this long after they had a position.
+pub fn Pace.note_turn_missed(edit self, seated: Size, stayed: Duration) {
+  if stayed >= quick_look { @note_seat_freed(seated) }
 }
 
 // Estimates the time until the visitor at this position is invited, in whole seconds.

@@ -83,10 +83,15 @@ fn Model.move_to(edit self, time: Moment) {
   @now = time
 }
 
+// Ties go by id. That decides which of them end a cut, and which the estimates then learn from.
+fn Model.next_to_lapse(self) -> Size? {
+  @people.find_min_by(person => (person.until, i128(person.visitor)))
+}
+
 fn Model.run_until(edit self, time: Moment) {
   // A seat that comes free between calls stays empty until the next one.
   var seated = @seated()
-  while @people.find_min_by(person => person.until) is some(index) and @people[index].until < time {
+  while @next_to_lapse() is some(index) and @people[index].until < time {
     @observer.watch_until(@people[index].until, @people.size - seated, seated)
     @remove(index, seated)
     if index < seated { seated -= 1 }
