@@ -146,3 +146,50 @@ test "a room that's saved on its way down keeps its seats, and carries on down" 
   room.depart(cat, at(520s))
   expect room.poll(dan, at(520s)) == :invited(at(700s))
 }
+
+const eve = Visitor(5)
+
+// Four seats were cut to two at 0. Ann, Bob, Cat and Dan are inside, and Eve is in line.
+fn room_cut_in_half() -> Room {
+  var room = empty_room(4)
+  for visitor in [ann, bob, cat, dan, eve] {
+    _ = room.arrive(visitor, at(0s))
+    _ = room.enter(visitor, at(0s))
+  }
+
+  room.set_capacity(2, at(0s))
+  room
+}
+
+test "during a cut, an estimate allows for the seats that must come free first" {
+  var room = room_cut_in_half()
+  for (visitor, expected) in [(ann, 600s), (bob, 500s), (cat, 300s)] {
+    expect room.poll(eve, at(0s)) is :waiting(1, wait, _) and wait == expected
+    room.depart(visitor, at(0s))
+  }
+
+  expect room.poll(eve, at(0s)) == :invited(at(180s))
+}
+
+test "a sign-out in a pause shortens the wait for a cut, and the pause itself doesn't" {
+  (departs, expected) = each((true, 500s), (false, 600s))
+  var room = room_cut_in_half()
+  room.pause(at(0s))
+  if departs { room.depart(ann, at(10s)) }
+
+  var restored = Room.restore(room.save(at(20s)))
+  restored.resume(at(500s))
+  expect restored.poll(eve, at(500s)) is :waiting(1, wait, _) and wait == expected
+}
+
+test "after a deep cut, the front of the line isn't told that it's about to get in" {
+  var room = empty_room(2000)
+  for id in 0..3000 {
+    _ = room.arrive(Visitor(id), at(0s))
+    _ = room.enter(Visitor(id), at(0s))
+  }
+
+  room.set_capacity(1000, at(0s))
+  :waiting(1, wait, poll_after) = room.poll(Visitor(2000), at(0s)) else panic("they're next")
+  expect wait == 301s and 22.5s <= poll_after <= 30s
+}
