@@ -182,3 +182,27 @@ test "after a change of capacity, even a deep cut, the median wait is within 15%
   outcomes = play(Crowd { most_patience: 1000h }, 1, change)
   expect 0.85 <= median(outcomes.filter(outcome => outcome.given_at > opening + 10m)) <= 1.15
 }
+
+type Seats = Int where 1 <= it <= 60
+
+// The sessions end evenly over a typical one, so the room's first guess at their length is right.
+test "after any cut, nobody in the first roomful waits longer than they were told" (
+  kept: Seats,
+  removed: Seats,
+) {
+  seats = kept + removed
+  settings = Settings { capacity: seats, opens_at: opening, max_absence: 1h, invitation_time: 1h }
+  var room = Room(settings, [7; 16], opening)
+  for id in 0..seats + kept { _ = room.arrive(Visitor(id), opening) }
+  room.set_capacity(kept, opening)
+  replies = List.filled_by(kept, ahead => room.poll(Visitor(seats + ahead), opening))
+
+  for ended in 1..=seats {
+    waited = settings.typical_session * ended / seats
+    room.depart(Visitor(ended - 1), opening + waited)
+    if ended <= removed { continue }
+    ahead = ended - removed - 1
+    expect room.poll(Visitor(seats + ahead), opening + waited) is :invited(_)
+    expect replies[ahead] is :waiting(_, estimate, _) and waited <= estimate
+  }
+}

@@ -205,7 +205,7 @@ fn compare(edit room: Room, edit model: Model, call: Call, visitor: Visitor, now
   }
 
   if status is :waiting(position, wait, delay) {
-    model.observer.expect_wait(position, wait)
+    model.observer.expect_wait(position, model.seated(), wait)
     expect delay == poll_after(model.settings, visitor, wait)
   }
 

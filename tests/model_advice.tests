@@ -55,12 +55,17 @@ pub fn Observer.see_leave(
 }
 
 // The library rounds differently along the way, so it may be off by one part in a million.
-pub fn Observer.expect_wait(self, position: Int, wait: Duration) {
+pub fn Observer.expect_wait(self, position: Int, seated: Int, wait: Duration) {
   seats_per_second = F64(@settings.capacity) * latest_seats(@settings) / @seat_time
   quit_rate = @quitters / (@line_time + 3600.0)
   if_all_stay = F64(position) / seats_per_second
   quitting = quit_rate * if_all_stay
-  seconds = if_all_stay * if quitting == 0.0 { 1.0 } else { quitting.log1p() / quitting }
+  var seconds = if_all_stay * if quitting == 0.0 { 1.0 } else { quitting.log1p() / quitting }
+  if seated > @settings.capacity {
+    share_to_go = F64(seated - @settings.capacity) / F64(seated)
+    seconds += share_to_go * @seat_time / latest_seats(@settings)
+  }
+
   expect whole_seconds(seconds * 0.999_999) <= wait <= whole_seconds(seconds * 1.000_001)
 }
 
