@@ -16,7 +16,7 @@
 10. **A client that never brings a cookie back never holds a place or a seat,** and changes nobody else's position or wait.
 11. **Reloading never leaves me waiting behind myself,** even before the first reply has come.
 12. **However long a pause lasts, it costs me nothing,** and lets nobody pass me. During it nothing lapses, nobody is given a seat and no session begins.
-13. **The estimates learn nothing from a pause.** When it ends, each position has the estimate that it had when it began, unless the server has set another capacity, which the estimates then go by.
+13. **The estimates learn nothing from a pause.** When it ends, each position has the estimate that it had when it began, unless the server has set another capacity, which the estimates then go by, or a sign-out has brought a cut nearer its end.
 14. **A restored room answers every call exactly as the saved one would have,** had it been paused when it was saved. Saving changes nothing.
 15. **Whatever bytes are given to restore, they're refused, or give a room that keeps every rule.**
 16. **A crash while saving leaves the last good save usable,** and only its owner can read it.
@@ -25,6 +25,7 @@
 19. **A restored room goes by the last capacity that was set before its save,** even if it hadn't yet come down to it.
 20. **After a save succeeds, I get that room back,** whether I restore by a link or by the file that it leads to.
 21. **People who only took a look, and never heard of a seat, don't shorten my estimate,** whenever they came and however they left.
+22. **During a cut, my estimate allows for the seats that must come free** before anyone is let in.
 
 Whatever happened after a save is lost, so in a restored room these rules hold from the save, and not from what a visitor was told after it.
 

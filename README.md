@@ -75,7 +75,7 @@ With a million in line, a call took about 2 µs and the room about 250 MB. The c
 Call `room.set_capacity(seats, now)`, or the Rust caller's `Front::set_capacity`, at any time. It first does whatever has fallen due, by the old number. From then on, seats are given out by the new one.
 - **Added seats** go to the front of the line, in order: at once if the room is open and running, and otherwise as soon as it is.
 - **A cut takes nobody's seat.** If more seats are in use than you set, the capacity comes down as they come free, and nobody is given one until fewer than your number are in use. Those who already have a seat may still enter, and a session has no longest length, so the load falls gradually. To stop it at once, `pause`. `room.settings()` has the capacity as it stands on the way down.
-- **Estimated waits** go by the new number at once, and keep what they've learned. They don't allow for the time that a cut takes, so until it's over they're too short for those near the front.
+- **Estimated waits** go by the new number at once, and keep what they've learned. While more seats are in use than you set, each is longer by *how long a seat is held × (seats in use − your number) ÷ seats in use*, and `poll_after` follows it. That takes it that sessions end at their usual rate. **Sessions that stay in use can make the real wait any length,** and the estimate won't grow to show it.
 - **0 is refused** with `BadCapacity::Zero`, and the room is left exactly as it was.
 - **A save keeps the change,** even a cut that isn't over, so save soon after one. Saves from before there was a `set_capacity` still restore. That older version refuses one that's made partway through a cut, as `Damaged`.
 
@@ -85,7 +85,7 @@ With a million in line, seating them all in one change took 0.5 s.
 Call `pause` when an outage begins, and `resume` once visitors can reach you again. Pausing first does whatever has fallen due, so it doesn't bring back anyone who has already run out of time.
 - In a pause nothing lapses, nobody is given a seat and no session begins. Everyone who has a place or a seat is told `Paused`, even if they were inside. It has a position for those in line, once the opening time has come.
 - Arrivals, departures and counts still work, and the opening time doesn't move.
-- On resuming, everyone has the time that they had left, or `max_absence` if that's more, and each position has the estimate that it had, unless you changed the capacity.
+- On resuming, everyone has the time that they had left, or `max_absence` if that's more, and each position has the estimate that it had, unless you changed the capacity, or a sign-out has shortened a cut.
 
 If the room isn't paused, an outage counts as everyone's absence. It then costs no places if it's at most `max_absence` less twice `longest_poll`, which is **60 s** by default. That allows for one gap between polls on each side of it, so have the page retry a failed poll within `longest_poll`. With the defaults, one of 75 s costs a few places, one of 90 s about a quarter of them, and one of 2 minutes all. Invitations and sessions run down during such an outage too.
 
@@ -160,6 +160,7 @@ These hold for any settings, calls and times. They hold in a restored room too, 
   - If `typical_session` is right, the median wait is within a tenth of its estimate, even if half of the early or the late visitors take a quick look and leave, or half of the early ones leave after three minutes. If those early lookers just stop polling, without a `depart`, it's up to 12% shorter. If everyone gives up within an hour, it's up to a fifth shorter. In the demo, nine in ten waits are within about a quarter.
   - If `typical_session` is out by a factor of three, so are the estimates at opening. Half an hour later, they have recovered from a guess that was too short, but only partly from one that was too long.
   - If the 200 seats become 400, 100 or 20, the median wait of a patient crowd that comes afterward is within 15% of its estimate.
+  - If the sessions end evenly after a cut, nobody in the first roomful waits longer than they were told.
   - Someone who waits in line for under a minute after opening, and is never told of a seat, counts neither as giving up nor as freeing a seat. [Drawn runs](tests/lookers.tests) check that no position's estimate falls when such a visitor comes or goes.
   - It assumes that people give up at a steady rate after their first minute with a position. If many leave together later than that, or lose their places in an outage with no pause, the estimates are too short for a while. If the wait outlasts most people's patience, they're too long.
   - It learns nothing before opening, so the estimates at opening assume that everyone stays, and are too long if many then leave.

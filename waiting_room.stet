@@ -257,7 +257,7 @@ export fn Room.resume(edit self, now: Moment) {
   }
 
   claim every position: Size {
-    if (old self).is_paused() { @pace.wait_at(position) == (old @pace).wait_at(position) }
+    if (old self).is_paused() { @wait_at(position) == (old self).wait_at(position) }
   }
 
   @catch_up(now)
@@ -495,8 +495,12 @@ fn Room.check_in_line(edit self, visitor: Visitor) -> Status {
     return :early(@settings.opens_at - @now, polling.delay_before_opening(@settings, visitor))
   }
 
-  wait = @pace.wait_at(ahead + 1)
+  wait = @wait_at(ahead + 1)
   :waiting(ahead + 1, wait, polling.delay_in_line(@settings, visitor, wait))
+}
+
+fn Room.wait_at(self, position: Size) -> Duration {
+  @pace.wait_at(position, extra_seats: max(@seats.size - @target_capacity, 0))
 }
 
 fn Room.status_in_pause(self, visitor: Visitor) -> Status {

@@ -93,7 +93,8 @@ pub fn Pace.note_turn_missed(edit self, seated: Size, stayed: Duration) {
 }
 
 // Estimates the time until the visitor at this position is invited, in whole seconds.
-pub fn Pace.wait_at(self, position: Size) -> Duration {
+// `extra_seats` is how many more are in use than the number that was set.
+pub fn Pace.wait_at(self, position: Size, extra_seats: Size) -> Duration {
   claim result >= 1s
 
   if_all_stay = F64(position) * @hold_seconds / @capacity
@@ -104,7 +105,11 @@ pub fn Pace.wait_at(self, position: Size) -> Duration {
   thinning = give_up_rate * if_all_stay
   seconds = if thinning < 0.000_001 { if_all_stay } else { (1.0 + thinning).ln() / give_up_rate }
 
-  Duration.from_seconds(seconds.ceil().to_int_clamped(low: 1))
+  // The line stands still until the extra seats are gone. This takes it that all the seats in use
+  // end evenly, over the time that one is held.
+  cut_seconds = @hold_seconds * F64(extra_seats) / (@capacity + F64(extra_seats))
+
+  Duration.from_seconds((seconds + cut_seconds).ceil().to_int_clamped(low: 1))
 }
 
 // After a cut, seats end and none begin until the extra ones are gone. There may be many more of

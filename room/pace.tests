@@ -16,22 +16,25 @@ fn pace_after(seats_freed_per_minute: Int, given_up_per_minute: Int) -> Pace {
 }
 
 test "at first, the estimate goes by the typical session" {
-  expect new_pace().wait_at(1) == 1m and new_pace().wait_at(90) == 90m
+  expect new_pace().wait_at(1, extra_seats: 0) == 1m
+    and new_pace().wait_at(90, extra_seats: 0) == 90m
 }
 
 test "the estimate learns how fast seats really come free" {
-  expect 29m <= pace_after(2, 0).wait_at(60) <= 31m
+  expect 29m <= pace_after(2, 0).wait_at(60, extra_seats: 0) <= 31m
 }
 
 // If 1% of those ahead give up each minute, and one is invited, then 100 take 69 minutes.
 test "the estimate allows for those ahead who will give up" {
-  expect 66m <= pace_after(1, 10).wait_at(100) <= 72m
+  expect 66m <= pace_after(1, 10).wait_at(100, extra_seats: 0) <= 72m
 }
 
-test "the estimate grows while no seat comes free" { expect pace_after(0, 0).wait_at(1) > 5m }
+test "the estimate grows while no seat comes free" {
+  expect pace_after(0, 0).wait_at(1, extra_seats: 0) > 5m
+}
 
 test "a wait that's too long to express is as good as forever" {
   forever = Duration.from_seconds(Int.max_value())
   settings = Settings { capacity: 1, opens_at: Moment.epoch(), typical_session: forever }
-  expect Pace(settings, Moment.epoch()).wait_at(1_000_000_000) == forever
+  expect Pace(settings, Moment.epoch()).wait_at(1_000_000_000, extra_seats: 0) == forever
 }
