@@ -77,7 +77,7 @@ Call `room.set_capacity(seats, now)`, or the Rust caller's `Front::set_capacity`
 - **A cut takes nobody's seat.** If more seats are in use than you set, the capacity comes down as they come free, and nobody is given one until fewer than your number are in use. Those who already have a seat may still enter, and a session has no longest length, so the load falls gradually. To stop it at once, `pause`. `room.settings()` has the capacity as it stands on the way down.
 - **Estimated waits** go by the new number at once, and keep what they've learned. While more seats are in use than you set, each is longer by *how long a seat is held × (seats in use − your number) ÷ seats in use*, and `poll_after` follows it. That takes it that sessions end at their usual rate. **Sessions that stay in use can make the real wait any length,** and the estimate won't grow to show it.
 - **0 is refused** with `BadCapacity::Zero`, and the room is left exactly as it was.
-- **A save keeps the change,** even a cut that isn't over, so save soon after one. Saves from before there was a `set_capacity` still restore. That older version refuses one that's made partway through a cut, as `Damaged`.
+- **A save keeps the change,** even a cut that isn't over, so save soon after one.
 
 With a million in line, seating them all in one change took 0.5 s.
 
@@ -91,6 +91,8 @@ If the room isn't paused, an outage counts as everyone's absence. It then costs 
 
 ### Restarts
 `room.save(now)` gives bytes to keep, and changes nothing. `Room::restore(&bytes)` gives the room back, with its settings, its shuffle and what its estimates have learned. It's paused as from the save, or from the start of the pause that it was saved in, so call `resume` when you're ready. Other bytes are refused with a `BadSave`, which is `NotASave`, `UnknownFormat` or `Damaged`.
+
+Saves from every earlier version still restore. **The version from before there was a `set_capacity` reads none of this version's saves,** even of an empty room whose capacity was never changed. It refuses them all as `Damaged`, so going back to it loses the line.
 
 **A save is as private as the secret.** It holds the secret and every visitor's id, so whoever reads it can use anyone's place or session. Its checksum only catches accidents, so whoever can write it can choose the order of the line.
 

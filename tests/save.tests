@@ -80,3 +80,20 @@ test "a save in format 1 is restored" {
   expect room.counts(at(5769s)) == counts(0, 0, 1)
   expect room.counts(at(5770s)) == counts(0, 0, 0)
 }
+
+// An earlier version saved this at 20 s. Four seats were in use and had been cut to two at 0, and
+// visitor 5 was in line.
+test "a save from partway through a cut is restored" {
+  hex = [
+    "77616974696e6720726f6f6d2073617665018bfc016d0f0e1331141a4e214e46b232b78cc7d1c83a",
+    "f26105500707070707070707070707070707070788942b8a903b9391a5cfb137bc29e46fed001b80",
+    "c3c9011b0095ba0a041b00e9a4351b000e27071a80841e1b0046c3231b002d3101e0e0006801c024",
+    "2c02c0242c03c0242c04c0242c0283464b50501082e20000000000000000e20000000000c08240e2",
+    "0000000000000000a503628bfa9b71ba001b000e270705001b00e9a43501001b00e9a43502001b00",
+    "e9a43503001b00e9a4350456f42313c3ece5d7",
+  ].join("")
+  var room = Room.restore(codec.from_hex(hex) else panic("it's all hex"))
+  room.resume(at(500s))
+  expect room.counts(at(500s)) == counts(1, 0, 4)
+  expect room.poll(Visitor(5), at(500s)) is :waiting(1, wait, _) and wait == 600s
+}
