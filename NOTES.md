@@ -1,7 +1,7 @@
 # Notes
 
 ## Open questions about the spec
-- **What if the server sets fewer seats than are in use?** The capacity can't drop at once without overfilling the portal (rule 1) or taking seats away (rule 8). Taken as: the change is accepted, and the capacity comes down to the new number a seat at a time, as seats come free. Meanwhile nobody is given a seat, but those who have one may still enter, and a session that stays in use can hold the capacity up for any length of time. The other way to keep both rules is to refuse the change, but a room with a line is always full, so it could then never be lowered in a rush.
+None.
 
 ## Rules that must always hold
 1. **The portal is never overfull.** Active sessions and open invitations together never exceed capacity. So the capacity only comes down as seats come free.
@@ -38,6 +38,12 @@ The owner has settled these:
 - An outage counts as absence unless the room is paused, and a restart keeps only what was saved.
 - Two tabs that open together with no working cookie are two visitors.
 - Someone who never calls again after a pause doesn't count as giving up.
+- A cut below the seats in use is accepted, and the capacity comes down as they come free. It doesn't take back a turn that its visitor hasn't heard of.
+- Pauses that come more often than every `max_absence` stop anything from lapsing.
+- A page's parallel requests with a lapsed cookie can each take a place.
+- The estimates learn from a quiet start as from a rush, and from a script's ids as from people.
+- The server can't ask a room for the number of seats last set, or whether it was paused before its save.
+- A save is restored however old it is, and of two processes that share a file, the last to save wins.
 
 And also:
 - A new cookie works for one arrival. After a sign-out or a lapse, it counts as no cookie.
@@ -52,6 +58,6 @@ And also:
 - A visitor is told to poll again after about a quarter of their estimated wait. Before opening and in a pause it's about `longest_poll`, so the first invitations can take that long to be seen.
 - A seat that had fallen due before a change of capacity is given out by the old number, even if no call had come to do it.
 - While the capacity is coming down, the estimates learn nothing new about how long a seat is held.
-- The estimated wait can rise as well as fall.
+- The estimated wait can rise as well as fall. Once people have given up, any call, a looker's included, can shift it a little either way.
 - Someone only took a look if their last call in line came before they'd been in it for a minute with the doors open and the room running. A sign-out is such a call, unless their turn had already come. Anyone else who leaves the line, or stops polling, counts as giving up.
 - A turn that's never heard of only counts as a seat that came free if its visitor did more than take a look, and has polled since any pause. The time for which it kept the seat counts either way. An invitation that was told of always counts, used or not.
