@@ -61,3 +61,4 @@ And also:
 - The estimated wait can rise as well as fall. Once people have given up, any call, a looker's included, can shift it a little either way.
 - Someone only took a look if their last call in line came before they'd been in it for a minute with the doors open and the room running. A sign-out is such a call, unless their turn had already come. Anyone else who leaves the line, or stops polling, counts as giving up.
 - A turn that's never heard of only counts as a seat that came free if its visitor did more than take a look, and has polled since any pause. The time for which it kept the seat counts either way. An invitation that was told of always counts, used or not.
+- Links to folders along a save's path are followed by the system, so a chain of more than it allows fails the save.

@@ -162,8 +162,8 @@ These hold for any settings, calls and times. They hold in a restored room too, 
   - If `typical_session` is right, the median wait is within a tenth of its estimate, even if half of the early or the late visitors take a quick look and leave, or half of the early ones leave after three minutes. If those early lookers just stop polling, without a `depart`, it's up to 12% shorter. If everyone gives up within an hour, it's up to a fifth shorter. In the demo, nine in ten waits are within about a quarter.
   - If `typical_session` is out by a factor of three, so are the estimates at opening. Half an hour later, they have recovered from a guess that was too short, but only partly from one that was too long.
   - If the 200 seats become 400, 100 or 20, the median wait of a patient crowd that comes afterward is within 15% of its estimate.
-  - If the sessions end evenly after a cut, nobody in the first roomful waits longer than they were told.
-  - Someone who waits in line for under a minute after opening, and is never told of a seat, counts neither as giving up nor as freeing a seat. [Drawn runs](tests/lookers.tests) check that no position's estimate falls when such a visitor comes or goes.
+  - If the sessions at a cut end evenly over the next `typical_session`, nobody in the first roomful waits longer than they were told.
+  - Someone who has a position for under a minute, and is never told of a seat, counts neither as giving up nor as freeing a seat. [Drawn runs](tests/lookers.tests) check that no position's estimate falls when such a visitor comes or goes, except during a cut, which any seat that comes free brings nearer its end.
   - It assumes that people give up at a steady rate after their first minute with a position. If many leave together later than that, or lose their places in an outage with no pause, the estimates are too short for a while. If the wait outlasts most people's patience, they're too long.
   - It learns nothing before opening, so the estimates at opening assume that everyone stays, and are too long if many then leave.
 - How long an outage can be before it costs places, if the room isn't paused.
