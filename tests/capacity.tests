@@ -182,6 +182,32 @@ test "a sign-out in a pause shortens the wait for a cut, and the pause itself do
   expect restored.poll(eve, at(500s)) is :waiting(1, wait, _) and wait == expected
 }
 
+test "a second change during a cut sets where the capacity comes down to" {
+  var room = room_cut_in_half()
+  room.set_capacity(3, at(0s))
+  expect room.poll(eve, at(0s)) is :waiting(1, wait, _) and wait == 350s
+  expect room.settings().capacity == 4
+  room.depart(ann, at(0s))
+  expect room.poll(eve, at(0s)) is :waiting(1, wait, _) and wait == 200s
+  expect room.settings().capacity == 3
+  room.depart(bob, at(0s))
+  expect room.poll(eve, at(0s)) == :invited(at(180s)) and room.settings().capacity == 3
+}
+
+test "a cut can end in a pause, and the seat that's then free is filled after a restart" {
+  var room = room_cut_in_half()
+  room.pause(at(0s))
+  for (visitor, capacity) in [(ann, 3), (bob, 2), (cat, 2)] {
+    room.depart(visitor, at(10s))
+    expect room.settings().capacity == capacity
+  }
+
+  var restored = Room.restore(room.save(at(20s)))
+  restored.resume(at(500s))
+  expect restored.poll(eve, at(500s)) == :invited(at(680s))
+  expect restored.counts(at(500s)) == counts(0, 1, 1)
+}
+
 test "after a deep cut, the front of the line isn't told that it's about to get in" {
   var room = empty_room(2000)
   for id in 0..3000 {

@@ -2,7 +2,7 @@
 
 import random
 import waiting_room { Room, Status, Visitor }
-import ./helpers { Call, ann, at, bob, counts, dan, empty_room, reply_to }
+import ./helpers { Call, ann, at, bob, cat, counts, dan, empty_room, full_room, reply_to }
 
 // Returns the estimate of position 800, three minutes after 200 seats opened to 1,000 who stay.
 fn estimate_after_crowd(lookers: Size) -> Duration {
@@ -61,6 +61,16 @@ test "the unheard turn of someone who had waited a minute counts as a seat that 
   if each(false, true) { room.depart(dan, at(180s)) }
   _ = room.arrive(ann, at(181s))
   expect room.arrive(bob, at(181s)) is :waiting(1, wait, _) and wait == 555s
+}
+
+test "someone who signs out after their turn came unheard had only waited until their last poll" {
+  (last_poll, expected) = each((59s, 578s), (60s, 551s))
+  var room = full_room()
+  for visitor in [bob, cat, dan] { _ = room.arrive(visitor, at(0s)) }
+  _ = room.poll(bob, at(last_poll))
+  room.depart(ann, at(70s))
+  room.depart(bob, at(100s))
+  expect room.poll(dan, at(100s)) is :waiting(1, wait, _) and wait == expected
 }
 
 // What a visitor would be told if they came now, and any pause ended.

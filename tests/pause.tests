@@ -121,3 +121,29 @@ test "someone who leaves in a pause, or never comes back from it, hasn't given u
   expect estimate_after(90s, 1h, leaves: each(some(-1s), none)) == 610s
   expect estimate_after(90s, 1h, leaves: 0s) < 580s
 }
+
+test "a poll at the very moment of resuming isn't coming back, and one a second later is" {
+  bob_polls = each(none, some(200s), some(201s))
+  expected = if bob_polls == 201s { 568s } else { 610s }
+  var room = full_room()
+  for visitor in [bob, cat] { _ = room.arrive(visitor, at(0s)) }
+  for visitor in [bob, cat] { _ = room.poll(visitor, at(90s)) }
+  room.pause(at(90s))
+  room.resume(at(200s))
+  if bob_polls is some(time) { _ = room.poll(bob, at(time)) }
+  _ = room.poll(cat, at(260s))
+  expect room.poll(cat, at(322s)) is :waiting(1, wait, _) and wait == expected
+}
+
+test "each pause gives a full absence again" {
+  var room = full_room()
+  _ = room.arrive(bob, at(0s))
+  for start in [100s, 200s] {
+    room.pause(at(start))
+    room.resume(at(start + 1s))
+  }
+
+  var later = copy room
+  expect room.poll(bob, at(321s)) is :waiting(1, _, _)
+  expect later.poll(bob, at(322s)) is :unknown
+}

@@ -28,6 +28,17 @@ test "a save keeps those who had time left, and gives them no more in the runnin
   expect room.poll(cat, at(132s)) is :unknown
 }
 
+test "a room that's resumed by a clock that's behind goes by the time of its save" {
+  var room = full_room()
+  _ = room.arrive(bob, at(0s))
+  var restored = Room.restore(room.save(at(100s)))
+  restored.resume(at(50s))
+
+  var later = copy restored
+  expect restored.poll(bob, at(220s)) is :waiting(1, _, _)
+  expect later.poll(bob, at(221s)) is :unknown
+}
+
 test "a room that was saved before opening has the same shuffle" {
   var room = empty_room(opens: 100s)
   five = List.filled_by(5, id => Visitor(id + 10))

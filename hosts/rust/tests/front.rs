@@ -113,6 +113,16 @@ fn someone_who_signs_out_starts_again_at_the_back() {
 }
 
 #[test]
+fn parallel_requests_with_a_lapsed_cookie_each_take_a_place() {
+    let front = front(1);
+    let ann = first_visit(&front, OPENING);
+    let [first, second] = [0; 2].map(|_| new_cookie(&front, Some(&ann), OPENING + 901));
+    assert_ne!(first, second);
+    assert_eq!(visit(&front, &first, OPENING + 902), Status::Inside { until: at(OPENING + 1802) });
+    assert_eq!(position(visit(&front, &second, OPENING + 902)), Some(1));
+}
+
+#[test]
 fn a_pause_keeps_places_and_sessions_but_gives_a_new_cookie_no_more_time() {
     let front = front(1);
     let [ann, bob] = [0; 2].map(|_| first_visit(&front, OPENING));

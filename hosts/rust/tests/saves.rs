@@ -48,6 +48,19 @@ fn a_new_caller_has_those_who_were_in_the_room_at_the_save() {
 }
 
 #[test]
+fn a_restart_undoes_a_sign_out_that_came_after_the_save() {
+    let (first, path) = (front(), save_path("sign_out"));
+    let ann = first_visit(&first, 0);
+    first.save(&path, at(5)).unwrap();
+    first.sign_out(&ann, at(8)).unwrap();
+    new_cookie(&first, Some(&ann), 9);
+
+    let second = Front::restore(&path).unwrap();
+    second.resume(at(20)).unwrap();
+    assert_eq!(visit(&second, &ann, 21), Status::Inside { until: at(921) });
+}
+
+#[test]
 fn a_new_caller_gives_its_cookies_the_saved_max_absence_to_come_back() {
     let usual = Settings::with_defaults(1, at(0));
     let settings = Settings { max_absence: Micros::from_secs(70), ..usual };
