@@ -125,8 +125,7 @@ Someone whose new cookie hadn't come back by step 2 has no place yet, and is giv
 These hold for any settings, calls and times. They hold in a restored room too, whatever bytes it came from, but only from the save on, since [what happened after it is lost](#restarts). A *seat* is a session or an open invitation. [room/rules.stet](room/rules.stet) has the exact terms.
 
 **Seats**
-- The seats in use never exceed the capacity, and there are none before opening. The capacity is the number that you last set, or the number still in use while a cut leaves more than that.
-- Nobody is given a seat beyond the number that you last set. For `set_capacity` itself, that's proved only of the higher of the old and new numbers, since it first does what had fallen due.
+- Nobody is given a seat before opening, or beyond the number that you last set. So more are only in use after a cut, and `room.settings()` then reports the number in use. For `set_capacity` itself, that's proved only of the higher of the old and new numbers, since it first does what had fallen due.
 - A visitor who is told `Invited` or `Inside` holds a seat.
 - Only a visitor's own `enter` begins their session. With an open invitation it always does, unless the room is paused.
 - `set_capacity` gives `BadCapacity` only for 0, and then changes nothing. No other setting ever changes.

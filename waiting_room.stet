@@ -16,7 +16,7 @@ import ./room/deadlines { Deadline, Deadlines }
 import ./room/envelope
 import ./room/line { Line, ranks_differ }
 import ./room/lottery
-import ./room/pace { Learned, Pace }
+import ./room/pace { Learned, Occupancy, Pace }
 import ./room/polling
 import ./room/settings
 import ./room/visitor
@@ -58,10 +58,8 @@ type Seat = reserved | invited | inside
 
 // One waiting room, for one opening.
 pub type Room {
+  // Its capacity is the number of seats that the server last set, however many are in use.
   settings: Settings,
-  // The number of seats that the server last set. While more than that are in use, the capacity is
-  // the number in use, and comes down as they come free.
-  target_capacity: Size,
   secret: Secret,
   now: Moment,  // The latest time that any call has given.
   paused_at: Moment? = none,
@@ -71,14 +69,15 @@ pub type Room {
   deadlines: Deadlines = Deadlines(),
   pace: Pace,
 }
-  // The portal is never overfull, and nobody gets in before opening.
-  claim @seats.size <= @settings.capacity
-  claim @is_open() or @seats.is_empty()
-  claim @target_capacity >= 1 and @settings.capacity == max(@target_capacity, @seats.size)
+  // The portal is never overfull: nobody is given a seat beyond the capacity. More can only be in
+  // use after a cut, which takes nobody's seat. `set_capacity` makes this claim itself.
+  claim every pub method except [set_capacity] {
+    @gave_no_seat_beyond(@settings.capacity, old self)
+  }
+  claim every method except [set_capacity] { @settings.capacity == old @settings.capacity }
   claim every method { @kept_fixed_settings(old self) }
-  claim every method except [set_capacity] { @target_capacity == old @target_capacity }
-  // The estimates go by the number that was set, even while the capacity is coming down.
-  claim identical(@pace.capacity, F64(@target_capacity))
+  // Nobody gets in before opening.
+  claim @is_open() or @seats.is_empty()
   // Everyone who is here has a deadline, and either a place in line or a seat.
   claim every visitor: Visitor {
     Int(@line.has(visitor)) + Int(@seats.has(visitor)) == Int(@deadlines.until.has(visitor))
@@ -96,9 +95,7 @@ pub type Room {
   claim every pub method except [depart, set_capacity] {
     every visitor: Visitor { @was_fair_to(visitor, old self) }
   }
-  claim every pub method except [set_capacity] {
-    @wastes_no_seat() and @has_nobody_overdue() and @gave_no_seat_beyond(@target_capacity, old self)
-  }
+  claim every pub method except [set_capacity] { @wastes_no_seat() and @has_nobody_overdue() }
   // Only a visitor's own call gives them a place, a session or more time, or starts their
   // invitation's clock. The first three claim the same for everyone but the visitor who calls, and
   // `resume` does if the room wasn't paused.
@@ -117,11 +114,7 @@ pub type Room {
   // Only the server starts or ends a pause. During one, nobody is seated and nothing is learned.
   claim every method except [pause, resume] { @paused_at == old @paused_at }
   claim every pub method except [resume] {
-    not (old self).is_paused()
-      or (@seated_nobody(old self) and @pace.has_learned_nothing_since(old @pace))
-  }
-  claim every pub method except [resume, set_capacity] {
-    not (old self).is_paused() or identical(@pace, old @pace)
+    not (old self).is_paused() or (@seated_nobody(old self) and identical(@pace, old @pace))
   }
 
 // Makes an empty room. The secret decides the shuffle, so it should be sixteen fresh random bytes.
@@ -130,7 +123,7 @@ export fn Room.new(settings: Settings, secret: Secret, now: Moment) -> Room {
   claim result.settings == settings and result.secret == secret and result.now == now
   claim result.line.size() == 0 and result.seats.is_empty() and result.paused_at is none
 
-  Room { settings, target_capacity: settings.capacity, secret, now, pace: Pace(settings, now) }
+  Room { settings, secret, now, pace: Pace(settings, now) }
 }
 
 // Gives a new visitor a place. For one who is already here, it's the same as `poll`. Whoever knows
@@ -230,7 +223,7 @@ export fn Room.pause(edit self, now: Moment) {
   claim (old self).is_paused()
     or not @is_open()
     or @line.size() == 0
-    or @seats.size == @settings.capacity
+    or @seats.size >= @settings.capacity
 
   @catch_up(now)
   @paused_at = @running_until()
@@ -270,12 +263,15 @@ export fn Room.resume(edit self, now: Moment) {
 }
 
 // Does whatever has fallen due, and from then on gives out seats and estimates by the new number.
-// Nobody loses a seat, so if more than that are in use, the capacity comes down as they come free.
+// Nobody loses a seat, so if more than that are in use, none is given until enough have come free.
 export fn Room.set_capacity(edit self, capacity: Size, now: Moment) fails BadCapacity {
   claim terminates
   claim fails == (capacity == 0)
   claim if fails { identical(self, old self) }
-  claim if succeeds { @now == max(old @now, now) and @target_capacity == capacity }
+  claim if succeeds {
+    @now == max(old @now, now) and @settings.capacity == capacity
+  }
+
   claim if succeeds { @wastes_no_seat() and @has_nobody_overdue() }
   claim if succeeds {
     every visitor: Visitor {
@@ -287,14 +283,12 @@ export fn Room.set_capacity(edit self, capacity: Size, now: Moment) fails BadCap
 
   // What had fallen due goes by the old number.
   claim if succeeds {
-    @gave_no_seat_beyond(max(old @target_capacity, capacity), old self)
+    @gave_no_seat_beyond(max(old @settings.capacity, capacity), old self)
   }
 
   if capacity == 0 { fail :zero }
   @catch_up(now)
-  @target_capacity = capacity
-  @settings.capacity = max(capacity, @seats.size)
-  @pace.set_capacity(capacity)
+  @settings.capacity = capacity
   @fill_seats()
 }
 
@@ -327,12 +321,14 @@ export fn Room.knows(self, visitor: Visitor) -> Bool {
   @deadlines.until.has(visitor)
 }
 
-// Returns the room's settings, with the capacity as it stood after the last call. That's more than
-// the number that was last set for as long as more seats are in use.
+// Returns the room's settings. While a cut leaves more seats in use than the number that was last
+// set, the capacity that it reports is the number in use after the last call.
 export fn Room.settings(self) -> Settings {
   claim terminates
+  claim result.capacity == max(@settings.capacity, @seats.size)
+  claim Settings { ..result, capacity: @settings.capacity } == @settings
 
-  @settings
+  Settings { ..@settings, capacity: max(@settings.capacity, @seats.size) }
 }
 
 fn Room.is_open(self) -> Bool {
@@ -369,7 +365,7 @@ fn Room.catch_up(edit self, now: Moment) {
   claim every visitor: Visitor { @knows(visitor) == (old self).is_kept_until(visitor, @now) }
   claim every visitor: Visitor { @left_alone(visitor, old self) }
   claim @wastes_no_seat() and @has_nobody_overdue()
-  claim @gave_no_seat_beyond(@target_capacity, old self)
+  claim @gave_no_seat_beyond(@settings.capacity, old self)
   claim not @is_paused() or (@seated_nobody(old self) and identical(@pace, old @pace))
 
   was_open = @is_open()
@@ -389,12 +385,12 @@ fn Room.drop_overdue(edit self) {
     invariant not @is_paused() and @only_dropped_overdue(old self)
     decreases @deadlines.until.size
 
-    @pace.pass_time(deadline, @line.size(), @seats.size)
+    @pace.pass_time(deadline, @occupancy())
     proof ranks_differ(@line)
     @forget(visitor, last_seen: @renewed_at(deadline))
   }
 
-  @pace.pass_time(@now, @line.size(), @seats.size)
+  @pace.pass_time(@now, @occupancy())
 }
 
 // When the visitor last called, if their place has this deadline. It's none for someone whose time
@@ -422,12 +418,12 @@ fn Room.shuffle_line(edit self) {
 fn Room.fill_seats(edit self) {
   claim @wastes_no_seat() and @only_seated_the_front(old self)
   claim identical(@pace, old @pace) and (not @is_paused() or identical(self, old self))
-  claim @seats.size <= @target_capacity or identical(@seats, old @seats)
+  claim old @seats.size <= @seats.size <= @settings.capacity or identical(@seats, old @seats)
 
   if not @is_open() or @is_paused() { return }
   while @seats.size < @settings.capacity {
     invariant @only_seated_the_front(old self)
-    invariant @seats.size <= @target_capacity or identical(@seats, old @seats)
+    invariant old @seats.size <= @seats.size <= @settings.capacity or identical(@seats, old @seats)
     decreases @line.size()
 
     proof ranks_differ(@line)
@@ -448,18 +444,21 @@ fn Room.forget(edit self, visitor: Visitor, last_seen: Moment?) {
     other == visitor or @seats.get(other) == (old @seats).get(other)
   }
 
+  occupancy = @occupancy()
   arrived_at = @deadlines.remove(visitor)
-  seated = @seats.size
   seat = @seats.swap_remove(visitor)
-  @settings.capacity = max(@target_capacity, @seats.size)
   @line.leave(visitor)
 
   if @is_paused() { return }
   if seat is some(:invited | :inside) {
-    @pace.note_seat_freed(seated)
+    @pace.note_seat_freed(occupancy)
   } else if arrived_at is some(first) and last_seen is some(last) {
     stayed = last - max(first, @settings.opens_at)
-    if seat is none { @pace.note_given_up(stayed) } else { @pace.note_turn_missed(seated, stayed) }
+    if seat is none {
+      @pace.note_given_up(stayed)
+    } else {
+      @pace.note_turn_missed(occupancy, stayed)
+    }
   }
 }
 
@@ -499,8 +498,13 @@ fn Room.check_in_line(edit self, visitor: Visitor) -> Status {
   :waiting(ahead + 1, wait, polling.delay_in_line(@settings, visitor, wait))
 }
 
-fn Room.wait_at(self, position: Size) -> Duration {
-  @pace.wait_at(position, extra_seats: max(@seats.size - @target_capacity, 0))
+fn Room.wait_at(self, position: Size) -> Duration { @pace.wait_at(position, @occupancy()) }
+
+fn Room.occupancy(self) -> Occupancy {
+  // The estimates go by the number that was set, even while more seats are in use.
+  claim result.capacity == @settings.capacity
+
+  Occupancy { capacity: @settings.capacity, seated: @seats.size, in_line: @line.size() }
 }
 
 fn Room.status_in_pause(self, visitor: Visitor) -> Status {

@@ -15,7 +15,6 @@ const assumed_waiting_seconds = 3600.0
 const quick_look = 1m
 
 pub type Pace {
-  pub readonly capacity: F64,
   counted_until: Moment,
   // A moving average of how long a seat is held, by sessions and by unused invitations alike.
   hold_seconds: F64,
@@ -27,10 +26,12 @@ pub type Pace {
 // The part of a Pace that the settings and the time don't give.
 pub data Learned { hold_seconds: F64, given_up: F64, waiting_seconds: F64 }
 
+// How full the room is. More can be seated than the capacity after a cut.
+pub data Occupancy { capacity: Size, seated: Size, in_line: Size }
+
 // It only starts to learn at opening, since a countdown says nothing of people's patience in line.
 pub fn Pace.new(settings: Settings, now: Moment) -> Pace {
   Pace {
-    capacity: F64(settings.capacity),
     counted_until: max(now, settings.opens_at),
     hold_seconds: settings.typical_session.float_seconds(),
   }
@@ -48,37 +49,29 @@ pub fn Pace.from_learned(learned: Learned, settings: Settings, now: Moment) -> P
   Pace { ..Pace(settings, now), hold_seconds, given_up, waiting_seconds }
 }
 
-pub spec fn Pace.has_learned_nothing_since(self, was: Pace) -> Bool {
-  identical(self, Pace { ..was, capacity: @capacity })
-}
-
-pub fn Pace.set_capacity(edit self, capacity: Size) {
-  claim @has_learned_nothing_since(old self)
-
-  @capacity = F64(capacity)
-}
-
-// Records that this many were in line, and this many held seats, from the last call until now.
-pub fn Pace.pass_time(edit self, now: Moment, in_line: Size, seated: Size) {
+// Records that the room was this full from the last call until now.
+pub fn Pace.pass_time(edit self, now: Moment, room: Occupancy) {
   if now < @counted_until { return }
   seconds = (now - @counted_until).float_seconds()
   @counted_until = now
 
   // A seat's time counts as it passes. If it only counted at the end, the first sessions to finish,
   // which are the short ones, would pass for typical.
-  if @learns_from(seated) { @hold_seconds += seconds * F64(seated) / @seats_averaged() }
+  if learns_hold_time(room) {
+    @hold_seconds += seconds * F64(room.seated) / seats_averaged(room)
+  }
 
   fade = (-seconds / memory_seconds).exp()
   @given_up *= fade
-  @waiting_seconds = @waiting_seconds * fade + seconds * F64(in_line)
+  @waiting_seconds = @waiting_seconds * fade + seconds * F64(room.in_line)
 }
 
 // Leaves the time since the last call uncounted.
 pub fn Pace.skip_to(edit self, now: Moment) { @counted_until = max(@counted_until, now) }
 
-// Records that one of this many seats came free.
-pub fn Pace.note_seat_freed(edit self, seated: Size) {
-  if @learns_from(seated) { @hold_seconds *= 1.0 - 1.0 / @seats_averaged() }
+// Records that a seat came free, in a room that was this full until then.
+pub fn Pace.note_seat_freed(edit self, room: Occupancy) {
+  if learns_hold_time(room) { @hold_seconds *= 1.0 - 1.0 / seats_averaged(room) }
 }
 
 // Records that someone left the line, whose last call was this long after they had a position.
@@ -86,18 +79,18 @@ pub fn Pace.note_given_up(edit self, stayed: Duration) {
   if stayed >= quick_look { @given_up += 1.0 }
 }
 
-// Records that one of this many seats came free before its visitor heard of it. Their last call in
+// Records that a seat came free before its visitor heard of it. Their last call in
 // line was this long after they had a position.
-pub fn Pace.note_turn_missed(edit self, seated: Size, stayed: Duration) {
-  if stayed >= quick_look { @note_seat_freed(seated) }
+pub fn Pace.note_turn_missed(edit self, room: Occupancy, stayed: Duration) {
+  if stayed >= quick_look { @note_seat_freed(room) }
 }
 
 // Estimates the time until the visitor at this position is invited, in whole seconds.
-// `extra_seats` is how many more are in use than the number that was set.
-pub fn Pace.wait_at(self, position: Size, extra_seats: Size) -> Duration {
+pub fn Pace.wait_at(self, position: Size, room: Occupancy) -> Duration {
   claim result >= 1s
 
-  if_all_stay = F64(position) * @hold_seconds / @capacity
+  capacity = F64(room.capacity)
+  if_all_stay = F64(position) * @hold_seconds / capacity
 
   // With n ahead, the line moves at capacity / hold_seconds + n * give_up_rate. Adding up the time
   // that each step takes gives a logarithm, which is too imprecise to use when it hardly matters.
@@ -105,17 +98,18 @@ pub fn Pace.wait_at(self, position: Size, extra_seats: Size) -> Duration {
   thinning = give_up_rate * if_all_stay
   seconds = if thinning < 0.000_001 { if_all_stay } else { (1.0 + thinning).ln() / give_up_rate }
 
-  // The line stands still until the extra seats are gone. This takes it that all the seats in use
-  // end evenly, over the time that one is held.
-  cut_seconds = @hold_seconds * F64(extra_seats) / (@capacity + F64(extra_seats))
+  // After a cut, the line stands still until the extra seats are gone. This takes it that all the
+  // seats in use end evenly, over the time that one is held.
+  extra_seats = F64(max(room.seated - room.capacity, 0))
+  cut_seconds = @hold_seconds * extra_seats / (capacity + extra_seats)
 
   Duration.from_seconds((seconds + cut_seconds).ceil().to_int_clamped(low: 1))
 }
 
 // After a cut, seats end and none begin until the extra ones are gone. There may be many more of
 // them than the average spans, so counting them would make a seat look as if it's hardly held.
-fn Pace.learns_from(self, seated: Size) -> Bool { F64(seated) <= @capacity }
+fn learns_hold_time(room: Occupancy) -> Bool { room.seated <= room.capacity }
 
 // About how many of the latest seats the average is of. Sessions that begin together at opening
 // tend to end together, so it spans more than one roomful.
-fn Pace.seats_averaged(self) -> F64 { 2.0 * @capacity + 20.0 }
+fn seats_averaged(room: Occupancy) -> F64 { 2.0 * F64(room.capacity) + 20.0 }

@@ -59,10 +59,11 @@ spec fn Room.opened_since(self, was: Room) -> Bool { was.now < @settings.opens_a
 
 // Nobody waits while a seat is free, unless the room is paused.
 spec fn Room.wastes_no_seat(self) -> Bool {
-  not @is_open() or @is_paused() or @line.size() == 0 or @seats.size == @settings.capacity
+  not @is_open() or @is_paused() or @line.size() == 0 or @seats.size >= @settings.capacity
 }
 
-// If more seats than this are in use, each has been held without a break since `was`.
+// If more seats than this are in use, each has been held without a break since `was`. So a room
+// that was within the limit still is, and one that's over it has seated nobody.
 spec fn Room.gave_no_seat_beyond(self, limit: Size, was: Room) -> Bool {
   @seats.size <= limit or every visitor: Visitor {
     not @seats.has(visitor) or (was.seats.has(visitor) and was.is_kept_until(visitor, @now))

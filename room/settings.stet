@@ -1,7 +1,7 @@
 // How a waiting room is set up.
 pub data Settings {
-  // The most sessions and open invitations that there may be, taken together. This alone can be
-  // changed later, by `Room.set_capacity`.
+  // How many seats are given out, to sessions and open invitations taken together. This alone can
+  // be changed later, by `Room.set_capacity`.
   capacity: Size,
   // When the doors open. Nobody is invited before then.
   opens_at: Moment,

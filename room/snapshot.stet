@@ -6,6 +6,7 @@ part of waiting_room
 // for `restore` to do, so that saving needs no copy of the room to do it on.
 data Snapshot is Bytes {
   saved_at: Moment,
+  // As `Room.settings` reports them, so during a cut their capacity is the number of seats in use.
   settings: Settings,
   secret: Secret,
   now: Moment,
@@ -15,7 +16,7 @@ data Snapshot is Bytes {
   seats: Map<Visitor, Seat>,
   deadlines: List<Deadline>,
   learned: Learned,
-  // The number that the server last set, if the capacity hadn't yet come down to it.
+  // During a cut, this is the number that the server last set.
   lowering_to: Size? = none,
 }
 
@@ -23,7 +24,6 @@ data Snapshot is Bytes {
 pub proof fn rebuilding_loses_nothing(room: Room, saved_at: Moment) {
   claim if room.snapshot(saved_at).to_room() is some(rebuilt) {
     rebuilt.settings == room.settings
-      and rebuilt.target_capacity == room.target_capacity
       and rebuilt.secret == room.secret
       and rebuilt.now == room.now
       and rebuilt.paused_at == room.paused_at
@@ -39,7 +39,7 @@ pub proof fn rebuilding_loses_nothing(room: Room, saved_at: Moment) {
 fn Room.snapshot(self, saved_at: Moment) -> Snapshot {
   Snapshot {
     saved_at,
-    settings: @settings,
+    settings: @settings(),
     secret: @secret,
     now: @now,
     paused_at: @paused_at,
@@ -48,13 +48,16 @@ fn Room.snapshot(self, saved_at: Moment) -> Snapshot {
     seats: @seats,
     deadlines: @deadlines.list(),
     learned: @pace.learned(),
-    lowering_to: if @target_capacity < @settings.capacity { @target_capacity } else { none },
+    lowering_to: if @seats.size > @settings.capacity { @settings.capacity } else { none },
   }
 }
 
 // Returns none if the room would break a rule, since a right checksum doesn't show that a room
 // wrote these.
 fn Snapshot.to_room(self) -> Room? {
+  // So no more seats are in use than the save's capacity.
+  claim if result is some(room) { room.settings() == @settings }
+
   if @paused_at is some(paused_at) and paused_at > @now { return none }
   if @seats.size > @settings.capacity { return none }
   if @now < @settings.opens_at and not @seats.is_empty() { return none }
@@ -66,13 +69,9 @@ fn Snapshot.to_room(self) -> Room? {
   deadlines = Deadlines.of(@deadlines)
   if deadlines.until.size != @deadlines.size or not @accounts_for(line, deadlines) { return none }
 
-  target_capacity = @lowering_to else @settings.capacity
-  var pace = try Pace.from_learned(@learned, @settings, @now)
-  pace.set_capacity(target_capacity)
-
+  pace = try Pace.from_learned(@learned, @settings, @now)
   Room {
-    settings: @settings,
-    target_capacity,
+    settings: Settings { ..@settings, capacity: @lowering_to else @settings.capacity },
     secret: @secret,
     now: @now,
     paused_at: @paused_at,

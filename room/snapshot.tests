@@ -98,6 +98,6 @@ test "whichever bit of the contents is flipped, the save is refused or its room 
   room.resume(at(1m))
   for visitor in [ann, bob, cat, dan, eve] { expect room.arrive(visitor, at(1m)) is not :unknown }
   counts = room.counts(at(1m))
-  expect counts.invited + counts.inside <= room.settings.capacity
+  expect counts.invited + counts.inside <= room.settings().capacity
   _ = Room.restore(room.save(at(1m)))
 }

@@ -20,7 +20,6 @@ spec fn Room.only_seated_the_front(self, was: Room) -> Bool {
   count >= 0
     and @now == was.now
     and @settings == was.settings
-    and @target_capacity == was.target_capacity
     and @secret == was.secret
     and @paused_at == was.paused_at
     and identical(@deadlines, was.deadlines)
