@@ -9,7 +9,7 @@ pub module
 // A panic would close the handle, and lose everyone's place.
 must only panic explicitly
 
-part room/rules, room/snapshot, room/steps
+part room/leaving, room/rules, room/snapshot, room/steps
 
 import bytes { Bytes }
 import ./room/deadlines { Deadline, Deadlines }
@@ -63,7 +63,7 @@ pub type Room {
   secret: Secret,
   now: Moment,  // The latest time that any call has given.
   paused_at: Moment? = none,
-  resumed_at: Moment? = none,  // When the latest pause ended.
+  resumed_at: Moment? = none,  // When the latest pause ended, which only the estimates go by.
   line: Line = Line.of([]),
   seats: Map<Visitor, Seat> = Map(),
   deadlines: Deadlines = Deadlines(),
@@ -189,11 +189,7 @@ export fn Room.depart(edit self, visitor: Visitor, now: Moment) {
   claim every other: Visitor { other == visitor or @was_fair_to(other, old self) }
 
   @catch_up(now)
-
-  // Someone whose turn has come unheard was last seen in line at their last poll.
-  missed_turn = @seats.get(visitor) == some(:reserved)
-  last_seen: Moment? = if missed_turn { @renewed_at(@deadlines.until[visitor]) } else { @now }
-  @forget(visitor, last_seen)
+  @see_off(visitor, :departed)
   @fill_seats()
 }
 
@@ -387,17 +383,10 @@ fn Room.drop_overdue(edit self) {
 
     @pace.pass_time(deadline, @occupancy())
     proof ranks_differ(@line)
-    @forget(visitor, last_seen: @renewed_at(deadline))
+    @see_off(visitor, :lapsed)
   }
 
   @pace.pass_time(@now, @occupancy())
-}
-
-// When the visitor last called, if their place has this deadline. It's none for someone whose time
-// still runs from a pause's end, since they may have left because of the pause.
-fn Room.renewed_at(self, deadline: Moment) -> Moment? {
-  time = deadline - @settings.max_absence
-  if @resumed_at == time { none } else { time }
 }
 
 fn Room.shuffle_line(edit self) {
@@ -432,34 +421,13 @@ fn Room.fill_seats(edit self) {
   }
 }
 
-// `last_seen` only matters for a visitor who hasn't been told of a seat. With none, the estimates
-// learn nothing from their leaving.
-fn Room.forget(edit self, visitor: Visitor, last_seen: Moment?) {
-  claim @now == old @now and not @knows(visitor)
-  claim @deadlines.until.size == old @deadlines.until.size - Int((old self).knows(visitor))
-  claim not @is_paused() or identical(@pace, old @pace)
-  claim @line.is_without(visitor, old @line)
-    and @deadlines.matches_apart_from(visitor, old @deadlines)
-  claim every other: Visitor {
-    other == visitor or @seats.get(other) == (old @seats).get(other)
-  }
+// Removes a visitor, and returns what they had, or none if they weren't here.
+fn Room.forget(edit self, visitor: Visitor) -> Leaver? {
+  claim @only_forgot(visitor, old self) and identical(@pace, old @pace)
 
-  occupancy = @occupancy()
-  arrived_at = @deadlines.remove(visitor)
   seat = @seats.swap_remove(visitor)
   @line.leave(visitor)
-
-  if @is_paused() { return }
-  if seat is some(:invited | :inside) {
-    @pace.note_seat_freed(occupancy)
-  } else if arrived_at is some(first) and last_seen is some(last) {
-    stayed = last - max(first, @settings.opens_at)
-    if seat is none {
-      @pace.note_given_up(stayed)
-    } else {
-      @pace.note_turn_missed(occupancy, stayed)
-    }
-  }
+  Leaver { seat, deadline: try @deadlines.remove(visitor) }
 }
 
 // Renews a visitor's deadline, unless the room is paused, and returns their status.

@@ -60,13 +60,13 @@ pub fn Deadlines.extend(edit self, visitor: Visitor, now: Moment, length: Durati
   _ = @by_time.put((time, visitor), arrived_at else now)
 }
 
-// Returns when the visitor was first given a deadline, or none if they have none.
-pub fn Deadlines.remove(edit self, visitor: Visitor) -> Moment? {
+// Returns the deadline that the visitor had, if any.
+pub fn Deadlines.remove(edit self, visitor: Visitor) -> Deadline? {
   claim not @until.has(visitor)
   claim @matches_apart_from(visitor, old self)
 
-  time = try @until.swap_remove(visitor)
-  @by_time.remove((time, visitor))
+  until = try @until.swap_remove(visitor)
+  Deadline { visitor, until, arrived_at: try @by_time.remove((until, visitor)) }
 }
 
 // Returns the visitor with the earliest deadline, and that deadline, if it's before `now`.

@@ -9,11 +9,6 @@ const memory_seconds = 1800.0
 // can't make the line look as if it's melting away.
 const assumed_waiting_seconds = 3600.0
 
-// Many visitors take a look and leave at once, which says nothing of the patience of those who
-// stay, or of how long a seat is held. So someone who was in line for less time than this isn't
-// counted as giving up, or as freeing a seat that they never heard of.
-const quick_look = 1m
-
 pub type Pace {
   counted_until: Moment,
   // A moving average of how long a seat is held, by sessions and by unused invitations alike.
@@ -74,16 +69,8 @@ pub fn Pace.note_seat_freed(edit self, room: Occupancy) {
   if learns_hold_time(room) { @hold_seconds *= 1.0 - 1.0 / seats_averaged(room) }
 }
 
-// Records that someone left the line, whose last call was this long after they had a position.
-pub fn Pace.note_given_up(edit self, stayed: Duration) {
-  if stayed >= quick_look { @given_up += 1.0 }
-}
-
-// Records that a seat came free before its visitor heard of it. Their last call in
-// line was this long after they had a position.
-pub fn Pace.note_turn_missed(edit self, room: Occupancy, stayed: Duration) {
-  if stayed >= quick_look { @note_seat_freed(room) }
-}
+// Records that someone gave up waiting in line.
+pub fn Pace.note_given_up(edit self) { @given_up += 1.0 }
 
 // Estimates the time until the visitor at this position is invited, in whole seconds.
 pub fn Pace.wait_at(self, position: Size, room: Occupancy) -> Duration {

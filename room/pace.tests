@@ -11,7 +11,7 @@ fn pace_after(seats_freed_per_minute: Int, given_up_per_minute: Int) -> Pace {
   for second in 1..=4 * 3600 {
     pace.pass_time(Moment.from_seconds(second), full)
     if second * seats_freed_per_minute % 60 < seats_freed_per_minute { pace.note_seat_freed(full) }
-    if second * given_up_per_minute % 60 < given_up_per_minute { pace.note_given_up(1h) }
+    if second * given_up_per_minute % 60 < given_up_per_minute { pace.note_given_up() }
   }
 
   pace

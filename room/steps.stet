@@ -14,6 +14,18 @@ spec fn Room.only_dropped_overdue(self, was: Room) -> Bool {
   }
 }
 
+// The visitor is gone, those behind them have moved up, and nobody else was touched.
+spec fn Room.only_forgot(self, visitor: Visitor, was: Room) -> Bool {
+  @now == was.now
+    and not @knows(visitor)
+    and @deadlines.until.size == was.deadlines.until.size - Int(was.knows(visitor))
+    and @line.is_without(visitor, was.line)
+    and @deadlines.matches_apart_from(visitor, was.deadlines)
+    and every other: Visitor {
+      other == visitor or @seats.get(other) == was.seats.get(other)
+    }
+}
+
 // Some number of visitors went from the front of the line to seats, and the rest moved up.
 spec fn Room.only_seated_the_front(self, was: Room) -> Bool {
   count = was.line.size() - @line.size()
