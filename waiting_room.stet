@@ -72,13 +72,61 @@ pub type Room {
   deadlines: Deadlines = Deadlines(),
   pace: Pace,
 }
+  // These hold of every call. One that's refused changes nothing, as `set_capacity` claims.
+  //
   // The portal is never overfull: nobody is given a seat beyond the capacity. More can only be in
-  // use after a cut, which takes nobody's seat. `set_capacity` makes this claim itself.
-  claim every pub method except [set_capacity] {
-    @gave_no_seat_beyond(@settings.capacity, old self)
+  // use after a cut, which takes nobody's seat. The call that makes a cut first does what had
+  // fallen due, by the old number.
+  claim every pub method {
+    if succeeds {
+      @gave_no_seat_beyond(max(old @settings.capacity, @settings.capacity), old self)
+    }
   }
-  claim every method except [set_capacity] { @settings.capacity == old @settings.capacity }
+  // Nobody is left waiting while a seat is free, and nobody stays after their time has run out.
+  claim every pub method {
+    if succeeds { @wastes_no_seat() and @has_nobody_overdue() }
+  }
+  // Of the settings, only the capacity ever changes.
   claim every method { @kept_fixed_settings(old self) }
+
+  // Each of these names the only calls that may do something, and holds of all the others.
+  //
+  // Only `set_capacity` changes the capacity.
+  claim every method except [set_capacity] { @settings.capacity == old @settings.capacity }
+  // Only `arrive` gives a place.
+  claim every pub method except [arrive] {
+    every visitor: Visitor {
+      if succeeds and @knows(visitor) { (old self).is_kept_until(visitor, @now) }
+    }
+  }
+  // Only `enter` begins a session.
+  claim every pub method except [enter] {
+    every visitor: Visitor {
+      if succeeds { not @began_session_of(visitor, old self) }
+    }
+  }
+  // Only `depart` costs anyone their place, moves them back or lets another pass them. It claims
+  // that it does so to nobody but its own visitor.
+  claim every pub method except [depart] {
+    every visitor: Visitor {
+      if succeeds { @was_fair_to(visitor, old self) }
+    }
+  }
+  // Only a visitor's own call, or the end of a pause, gives them more time or starts their
+  // invitation's clock. The first three claim that they leave everyone else alone, and `resume`
+  // that it leaves everyone alone if the room wasn't paused.
+  claim every pub method except [arrive, poll, enter, resume] {
+    every visitor: Visitor { @left_alone(visitor, old self) }
+  }
+  // Only `pause` and `resume` start or end a pause.
+  claim every method except [pause, resume] { @paused_at == old @paused_at }
+  // In a pause, nobody is seated and nothing is learned until `resume`.
+  claim every pub method except [resume] {
+    if (old self).is_paused() { @seated_nobody(old self) and identical(@pace, old @pace) }
+  }
+
+  // These hold of every room, even one that has just been restored.
+  //
   // Nobody gets in before opening.
   claim @is_open() or @seats.is_empty()
   // Everyone who is here has a deadline, and either a place in line or a seat.
@@ -89,36 +137,8 @@ pub type Room {
   claim every visitor, until in @deadlines.until {
     until <= @running_until() + @longest_hold(visitor)
   }
+  // Nobody is overdue in a pause.
   claim if @paused_at is some(paused_at) { paused_at <= @now and @has_nobody_overdue() }
-  // Several of the next claims take it that a call did what had fallen due, which a refused one
-  // doesn't. So they leave out `set_capacity`, which makes them itself for when it succeeds.
-  //
-  // No call costs anyone their place, moves them back or lets another pass them. `depart` claims
-  // the same for everyone but the visitor who departs.
-  claim every pub method except [depart, set_capacity] {
-    every visitor: Visitor { @was_fair_to(visitor, old self) }
-  }
-  claim every pub method except [set_capacity] { @wastes_no_seat() and @has_nobody_overdue() }
-  // Only a visitor's own call gives them a place, a session or more time, or starts their
-  // invitation's clock. The first three claim the same for everyone but the visitor who calls, and
-  // `resume` does if the room wasn't paused.
-  claim every pub method except [arrive, poll, enter, resume] {
-    every visitor: Visitor { @left_alone(visitor, old self) }
-  }
-  // Only `arrive` gives a place, and only `enter` begins a session.
-  claim every pub method except [arrive, set_capacity] {
-    every visitor: Visitor {
-      not @knows(visitor) or (old self).is_kept_until(visitor, @now)
-    }
-  }
-  claim every pub method except [enter, set_capacity] {
-    every visitor: Visitor { not @began_session_of(visitor, old self) }
-  }
-  // Only the server starts or ends a pause. During one, nobody is seated and nothing is learned.
-  claim every method except [pause, resume] { @paused_at == old @paused_at }
-  claim every pub method except [resume] {
-    not (old self).is_paused() or (@seated_nobody(old self) and identical(@pace, old @pace))
-  }
 
 // Makes an empty room. The secret decides the shuffle, so it should be sixteen fresh random bytes.
 export fn Room.new(settings: Settings, secret: Secret, now: Moment) -> Room {
@@ -269,20 +289,6 @@ export fn Room.set_capacity(edit self, capacity: Size, now: Moment) fails BadCap
   claim if fails { identical(self, old self) }
   claim if succeeds {
     @now == max(old @now, now) and @settings.capacity == capacity
-  }
-
-  claim if succeeds { @wastes_no_seat() and @has_nobody_overdue() }
-  claim if succeeds {
-    every visitor: Visitor {
-      @was_fair_to(visitor, old self)
-        and @knows(visitor) == (old self).is_kept_until(visitor, @now)
-        and not @began_session_of(visitor, old self)
-    }
-  }
-
-  // What had fallen due goes by the old number.
-  claim if succeeds {
-    @gave_no_seat_beyond(max(old @settings.capacity, capacity), old self)
   }
 
   if capacity == 0 { fail :zero }
