@@ -6,6 +6,10 @@ import crc
 const mark = "waiting room save"
 
 // This has to change if the contents do in a way that an earlier version would misread.
+//
+// Format 1 has had two layouts, which saved/ records. The second added `Snapshot.lowering_to`, and
+// this version reads both. The number stayed because nothing can be misread. The contents list
+// their fields, so a version that lacks that one refuses every newer save as `damaged`.
 const format: u8 = 1
 
 // Why some bytes can't be restored.

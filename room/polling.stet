@@ -16,8 +16,9 @@ pub fn delay_in_line(settings: Settings, visitor: Visitor, estimated_wait: Durat
   spread(settings, visitor, min(estimated_wait / 4, settings.longest_poll))
 }
 
-// This doesn't aim at the opening, which would bring the whole crowd back in the same second.
-pub fn delay_before_opening(settings: Settings, visitor: Visitor) -> Duration {
+// There's no estimate before opening or in a pause. This doesn't aim at the opening, which would
+// bring the whole crowd back in the same second.
+pub fn delay_without_estimate(settings: Settings, visitor: Visitor) -> Duration {
   claim settings.shortest_poll <= result <= settings.longest_poll
   claim is_about(result, settings.longest_poll, settings)
 

@@ -7,7 +7,7 @@ test "the nearer the front, the sooner the next poll" {
 }
 
 test "visitors who came together are told different times" {
-  delays = List.filled_by(256, id => delay_before_opening(defaults, Visitor(id)))
+  delays = List.filled_by(256, id => delay_without_estimate(defaults, Visitor(id)))
   expect Set.of(delays).size == 256
   expect delays.all(delay => 22.5s <= delay <= 30s)
 }

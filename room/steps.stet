@@ -136,7 +136,7 @@ fn Room.check_in_line(edit self, visitor: Visitor) -> Status {
   ahead = @line.ahead_of(visitor) else return :unknown
   @deadlines.extend(visitor, @now, @settings.max_absence)
   if not @is_open() {
-    return :early(@settings.opens_at - @now, polling.delay_before_opening(@settings, visitor))
+    return :early(@settings.opens_at - @now, polling.delay_without_estimate(@settings, visitor))
   }
 
   wait = @wait_at(ahead + 1)
@@ -160,7 +160,7 @@ fn Room.status_in_pause(self, visitor: Visitor) -> Status {
     none
   }
 
-  :paused(position, polling.delay_before_opening(@settings, visitor))
+  :paused(position, polling.delay_without_estimate(@settings, visitor))
 }
 
 // Only those whose time ran out are gone, and the rest have what they had.

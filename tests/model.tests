@@ -28,7 +28,8 @@ type Person {
   waited_when_seen: Duration = 0s,
   was_told: Bool = false,
   has_entered: Bool = false,
-  had_seat: Bool = false,    // At the latest pause or change of capacity.
+  // They had a seat at the latest pause or change of capacity, and so keep it whatever the number.
+  keeps_seat: Bool = false,
   time_left: Duration = 0s,  // This only matters in a pause.
 }
 
@@ -49,7 +50,7 @@ fn Model.new(settings: Settings, secret: Secret, now: Moment) -> Model {
 }
 
 fn Model.seated(self) -> Int {
-  kept = @people.count(person => person.had_seat)
+  kept = @people.count(person => person.keeps_seat)
   if @is_paused { return kept }
   if @now < @settings.opens_at { 0 } else { max(kept, min(@people.size, @settings.capacity)) }
 }
@@ -107,7 +108,7 @@ fn Model.pause(edit self) {
   if @is_paused { return }
   seated = @seated()
   for index, edit person in @people {
-    person.had_seat = index < seated
+    person.keeps_seat = index < seated
     person.time_left = person.until - @now
   }
 
@@ -128,7 +129,7 @@ fn Model.resume(edit self) {
 
 fn Model.set_capacity(edit self, capacity: Size) {
   seated = @seated()
-  for index, edit person in @people { person.had_seat = index < seated }
+  for index, edit person in @people { person.keeps_seat = index < seated }
   @settings.capacity = capacity
   @observer.see_capacity(capacity)
 }

@@ -40,14 +40,14 @@ pub fn Observer.see_capacity(edit self, capacity: Size) {
 
 pub fn Observer.see_leave(
   edit self,
-  had_seat: Bool,
+  frees_seat: Bool,
   was_told: Bool,
   waited: Duration,
   seated: Int,
 ) {
   only_looked = waited < 1m
   if only_looked and not was_told { return }
-  if had_seat {
+  if frees_seat {
     if seated <= @settings.capacity { @seat_time -= @seat_time / latest_seats(@settings) }
   } else {
     @quitters += 1.0
@@ -71,7 +71,7 @@ pub fn Observer.expect_wait(self, position: Int, seated: Int, wait: Duration) {
 
 fn whole_seconds(seconds: F64) -> Duration { 1s * seconds.ceil().to_int_clamped(low: 1) }
 
-// There's no estimated wait before opening.
+// There's no estimated wait before opening or in a pause.
 pub fn poll_after(settings: Settings, visitor: Visitor, wait: Duration?) -> Duration {
   var delay = settings.longest_poll
   if wait is some(time) and time / 4 < delay { delay = time / 4 }
