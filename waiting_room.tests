@@ -1,23 +1,4 @@
-const ann = Visitor(1)
-const bob = Visitor(2)
-const cat = Visitor(3)
-const dan = Visitor(4)
-const secret: Secret = [7; 16]
-
-// The doors open at 0.
-fn at(time: Duration) -> Moment { Moment.epoch() + time }
-
-fn empty_room(capacity: Size) -> Room {
-  Room(Settings { capacity, opens_at: at(0s) }, secret, at(-1h))
-}
-
-// Has one seat. Ann is inside, and Bob and then Cat are in line, all since opening.
-fn busy_room() -> Room {
-  var room = empty_room(1)
-  for visitor in [ann, bob, cat] { _ = room.arrive(visitor, at(0s)) }
-  _ = room.enter(ann, at(0s))
-  room
-}
+import ./tests/helpers { ann, at, bob, cat, dan, empty_room, room_with_a_line, secret }
 
 fn Status.position(self) -> Size? {
   if self is :waiting(position, _, _) { position } else { none }
@@ -34,7 +15,7 @@ test "visitors are invited until the seats are taken, and then line up in order"
 }
 
 test "a session's end invites the next in line" {
-  var room = busy_room()
+  var room = room_with_a_line()
   room.depart(ann, at(5s))
   expect room.poll(cat, at(5s)).position() == 1
   expect room.poll(bob, at(5s)) is :invited(_)
@@ -42,7 +23,7 @@ test "a session's end invites the next in line" {
 }
 
 test "nobody enters without an invitation" {
-  var room = busy_room()
+  var room = room_with_a_line()
   expect room.enter(bob, at(1s)).position() == 1
   expect room.enter(dan, at(1s)) is :unknown
   expect room.counts(at(1s)) == Counts { waiting: 2, invited: 0, inside: 1 }
@@ -56,44 +37,44 @@ test "nobody is invited before opening" {
 }
 
 test "reloading changes nothing" {
-  var room = busy_room()
+  var room = room_with_a_line()
   expect room.arrive(bob, at(1s)).position() == 1
   expect room.arrive(cat, at(1s)).position() == 2
   expect room.arrive(ann, at(1s)) is :inside(_)
 }
 
 test "someone who departs and comes back starts at the back" {
-  var room = busy_room()
+  var room = room_with_a_line()
   room.depart(bob, at(1s))
   expect room.arrive(bob, at(1s)).position() == 2
 }
 
 test "a departure that's reported twice frees one seat" {
-  var room = busy_room()
+  var room = room_with_a_line()
   for _ in 0..2 { room.depart(ann, at(1s)) }
   expect room.counts(at(1s)) == Counts { waiting: 1, invited: 1, inside: 0 }
 }
 
 test "a clock that steps back doesn't shut the doors again" {
-  var room = busy_room()
+  var room = room_with_a_line()
   expect room.arrive(dan, at(-5s)).position() == 3
 }
 
 test "a brief absence keeps a place, and a longer one loses it" {
-  var room = busy_room()
+  var room = room_with_a_line()
   expect room.poll(cat, at(2m)).position() == 2
   expect room.poll(cat, at(2m + 1us)).position() == 1
   expect room.poll(bob, at(2m + 1us)) is :unknown
 }
 
 test "someone who arrives again after too long starts at the back" {
-  var room = busy_room()
+  var room = room_with_a_line()
   _ = room.poll(cat, at(2m))
   expect room.arrive(bob, at(3m)).position() == 2
 }
 
 test "a turn that comes during a brief absence is held, with its full time to enter" {
-  var room = busy_room()
+  var room = room_with_a_line()
   room.depart(ann, at(1s))
   expect room.poll(cat, at(119s)).position() == 1
   expect room.poll(bob, at(2m)) == :invited(at(5m))
@@ -109,7 +90,7 @@ test "a reload that takes a turn doesn't lose it to a brief absence, even if ses
 }
 
 test "the seat of someone who never returns goes to the next in line" {
-  var room = busy_room()
+  var room = room_with_a_line()
   room.depart(ann, at(1m))
   expect room.poll(cat, at(2m)).position() == 1
   expect room.poll(cat, at(2m + 1us)) is :invited(_)
@@ -125,7 +106,7 @@ test "polling or reloading doesn't prolong an invitation" {
 }
 
 test "a session lasts while it's used, and ends when it's idle" {
-  var room = busy_room()
+  var room = room_with_a_line()
   expect room.enter(ann, at(15m)) == :inside(at(30m))
   expect room.arrive(dan, at(30m)).position() == 1
   expect room.poll(dan, at(30m + 1us)) is :invited(_)
@@ -145,7 +126,7 @@ test "an early visitor has to stay until opening" {
 }
 
 test "a clock that steps back doesn't shorten an absence" {
-  var room = busy_room()
+  var room = room_with_a_line()
   _ = room.poll(cat, at(1m))
   _ = room.poll(bob, at(-1h))
   expect room.poll(bob, at(3m)).position() == 1
@@ -229,7 +210,7 @@ test "leaving counts as giving up after a minute, even if places are kept foreve
 }
 
 test "a night with no calls doesn't count as one long session" {
-  var room = busy_room()
+  var room = room_with_a_line()
   _ = room.arrive(ann, at(12h))
   expect room.arrive(bob, at(12h)).estimated_wait() is some(wait) and 9m <= wait <= 11m
 }
@@ -275,7 +256,7 @@ test "someone who polls when they're told keeps their place, even if every other
 
 // Bob tries to poll at this interval, and none of his calls get through during the outage.
 fn keeps_place_in_outage(interval: Duration, start: Duration, length: Duration) -> Bool {
-  var room = busy_room(), time = 0s
+  var room = room_with_a_line(), time = 0s
   while time <= start + length {
     if time < start { _ = room.poll(bob, at(time)) }
     time += interval

@@ -1,16 +1,10 @@
 // Restores saves whose checksums are right, but which no room wrote.
 
-const ann = Visitor(1)
-const bob = Visitor(2)
-const cat = Visitor(3)
-const dan = Visitor(4)
-const eve = Visitor(5)
-
-fn at(time: Duration) -> Moment { Moment.epoch() + time }
+import ../tests/helpers { ann, at, bob, cat, dan, empty_room, eve }
 
 // At 0, Ann is inside, Bob is invited, Cat's turn has come unheard, and Dan is in line.
 fn true_snapshot() -> Snapshot {
-  var room = Room(Settings { capacity: 3, opens_at: at(0s) }, [7; 16], at(0s))
+  var room = empty_room(3)
   for visitor in [ann, bob, eve, cat, dan] { _ = room.arrive(visitor, at(0s)) }
   _ = room.enter(ann, at(0s))
   room.depart(eve, at(0s))

@@ -1,16 +1,8 @@
 import waiting_room { Room, Visitor }
-import ./helpers { ann, at, bob, cat, counts, dan, empty_room, full_room }
-
-// Ann is inside. Bob joined the line at 10 s, and Cat at 20 s.
-fn room_with_a_line() -> Room {
-  var room = full_room()
-  _ = room.arrive(bob, at(10s))
-  _ = room.arrive(cat, at(20s))
-  room
-}
+import ./helpers { ann, at, bob, cat, counts, dan, empty_room, eve, full_room, room_with_a_line }
 
 test "added seats go at once to the front of the line" {
-  var room = room_with_a_line()
+  var room = room_with_a_line(bob_came: 10s, cat_came: 20s)
   _ = room.arrive(dan, at(30s))
   room.set_capacity(3, at(60s))
   expect room.counts(at(60s)) == counts(1, 2, 1)
@@ -44,7 +36,7 @@ test "the doors open with the capacity that was last set" {
 }
 
 test "a seat that's added in a pause is kept by a save, and filled on resuming" {
-  var room = room_with_a_line()
+  var room = room_with_a_line(bob_came: 10s, cat_came: 20s)
   room.pause(at(30s))
   room.set_capacity(2, at(40s))
   expect room.poll(bob, at(50s)) is :paused(some(1), _)
@@ -56,7 +48,7 @@ test "a seat that's added in a pause is kept by a save, and filled on resuming" 
 }
 
 test "an added seat doesn't go to someone whose time had run out" {
-  var room = room_with_a_line()
+  var room = room_with_a_line(bob_came: 10s, cat_came: 20s)
   room.set_capacity(2, at(131s))
   expect room.poll(bob, at(132s)) is :unknown
   expect room.poll(cat, at(132s)) == :invited(at(312s))
@@ -146,8 +138,6 @@ test "a room that's saved on its way down keeps its seats, and carries on down" 
   room.depart(cat, at(520s))
   expect room.poll(dan, at(520s)) == :invited(at(700s))
 }
-
-const eve = Visitor(5)
 
 // Four seats were cut to two at 0. Ann, Bob, Cat and Dan are inside, and Eve is in line.
 fn room_cut_in_half() -> Room {

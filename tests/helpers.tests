@@ -1,16 +1,20 @@
 // What several of the tests share.
 
-import waiting_room { Counts, Room, Settings, Status, Visitor }
+import waiting_room { Counts, Room, Secret, Settings, Status, Visitor }
 
 pub const ann = Visitor(1)
 pub const bob = Visitor(2)
 pub const cat = Visitor(3)
 pub const dan = Visitor(4)
+pub const eve = Visitor(5)
+
+pub const secret: Secret = [7; 16]
 
 pub fn at(time: Duration) -> Moment { Moment.epoch() + time }
 
+// It's made an hour before 0, so that visitors can come early.
 pub fn empty_room(capacity: Size = 1, opens: Duration = 0s) -> Room {
-  Room(Settings { capacity, opens_at: at(opens) }, [7; 16], at(0s))
+  Room(Settings { capacity, opens_at: at(opens) }, secret, at(-1h))
 }
 
 // Has one seat, which Ann took when the doors opened at 0.
@@ -18,6 +22,14 @@ pub fn full_room() -> Room {
   var room = empty_room()
   _ = room.arrive(ann, at(0s))
   _ = room.enter(ann, at(0s))
+  room
+}
+
+// Has one seat. Ann is inside, and Bob and then Cat joined the line at these times.
+pub fn room_with_a_line(bob_came: Duration = 0s, cat_came: Duration = 0s) -> Room {
+  var room = full_room()
+  _ = room.arrive(bob, at(bob_came))
+  _ = room.arrive(cat, at(cat_came))
   room
 }
 

@@ -1,10 +1,8 @@
 import waiting_room { Visitor }
-import ./helpers { ann, at, bob, cat, counts, empty_room, full_room }
+import ./helpers { ann, at, bob, cat, counts, empty_room, full_room, room_with_a_line }
 
 test "a place gets a full absence after a pause, and a session the time that it had left" {
-  var room = full_room()
-  _ = room.arrive(bob, at(10s))
-  _ = room.arrive(cat, at(20s))
+  var room = room_with_a_line(bob_came: 10s, cat_came: 20s)
   room.pause(at(60s))
   room.resume(at(660s))
   expect room.poll(cat, at(780s)) is :waiting(2, _, _)
@@ -49,9 +47,7 @@ test "an estimate is the same after a pause as before it" {
 }
 
 test "someone who ran out of time before a pause stays gone" {
-  var room = full_room()
-  _ = room.arrive(bob, at(10s))
-  _ = room.arrive(cat, at(11s))
+  var room = room_with_a_line(bob_came: 10s, cat_came: 11s)
   room.pause(at(131s))
   expect room.poll(bob, at(131s)) is :unknown
   expect room.poll(cat, at(1h)) is :paused(some(1), _)
@@ -97,8 +93,7 @@ test "an opening in a pause has the same shuffle, and later arrivals go behind" 
 // Bob waits from 0 until the room is paused, and either departs at `leaves` from the pause's end or
 // never calls again. Returns the estimate of Cat, who was behind him, once he's gone.
 fn estimate_after(before: Duration, length: Duration, leaves: Duration?) -> Duration {
-  var room = full_room()
-  for visitor in [bob, cat] { _ = room.arrive(visitor, at(0s)) }
+  var room = room_with_a_line()
   _ = room.poll(bob, at(before))
   room.pause(at(before))
   end = at(before + length)
@@ -125,8 +120,7 @@ test "someone who leaves in a pause, or never comes back from it, hasn't given u
 test "a poll at the very moment of resuming isn't coming back, and one a second later is" {
   bob_polls = each(none, some(200s), some(201s))
   expected = if bob_polls == 201s { 568s } else { 610s }
-  var room = full_room()
-  for visitor in [bob, cat] { _ = room.arrive(visitor, at(0s)) }
+  var room = room_with_a_line()
   for visitor in [bob, cat] { _ = room.poll(visitor, at(90s)) }
   room.pause(at(90s))
   room.resume(at(200s))

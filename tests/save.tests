@@ -1,6 +1,6 @@
 import codec
 import waiting_room { Room, Visitor }
-import ./helpers { at, bob, cat, counts, empty_room, full_room }
+import ./helpers { at, bob, cat, counts, empty_room, full_room, room_with_a_line }
 
 test "a restored room has the estimates that were learned before the save" {
   var room = full_room()
@@ -11,16 +11,9 @@ test "a restored room has the estimates that were learned before the save" {
   expect restored.poll(bob, at(3660s)) is :waiting(1, wait, _) and wait == 603s
 }
 
-// Ann is inside. Bob's place lasts until 130 s, and Cat's until 131 s.
-fn room_with_a_line() -> Room {
-  var room = full_room()
-  _ = room.arrive(bob, at(10s))
-  _ = room.arrive(cat, at(11s))
-  room
-}
-
+// Bob's place lasts until 130 s, and Cat's until 131 s.
 test "a save keeps those who had time left, and gives them no more in the running room" {
-  var room = room_with_a_line()
+  var room = room_with_a_line(bob_came: 10s, cat_came: 11s)
   var restored = Room.restore(room.save(at(131s)))
   restored.resume(at(5000s))
   expect restored.poll(bob, at(5001s)) is :unknown
@@ -65,7 +58,7 @@ test "a room that was saved before opening has the same shuffle" {
 }
 
 test "a save that's cut short, lengthened or has any bit flipped is refused" {
-  save = room_with_a_line().save(at(131s))
+  save = room_with_a_line(bob_came: 10s, cat_came: 11s).save(at(131s))
   _ = Room.restore(save)
   for size in 0..save.size { expect Room.restore(save[..size]) fails _ }
   for byte in 0..256 { expect Room.restore(save + [u8(byte)]) fails :damaged }
@@ -76,7 +69,8 @@ test "a save that's cut short, lengthened or has any bit flipped is refused" {
   }
 }
 
-// Another process saved `room_with_a_line` at 131 s. Later versions have to restore this too.
+// An earlier version saved this at 131 s. Ann was inside, and Bob and Cat had joined the line at
+// 10 s and 11 s. Later versions have to restore it too.
 test "a save in format 1 is restored" {
   hex = [
     "77616974696e6720726f6f6d2073617665018afc016d0f0e1331141a4e214e46b232b7d1c83af262",
