@@ -1,5 +1,6 @@
 // What several of the tests share.
 
+import random
 import waiting_room { Counts, Room, Secret, Settings, Status, Visitor }
 
 pub const ann = Visitor(1)
@@ -40,6 +41,21 @@ pub fn counts(waiting: Size, invited: Size, inside: Size) -> Counts {
 // These are few, so that a drawn change often fills the room, or is less than the seats in use.
 pub type FewSeats = Int where 0 <= it <= 6
 pub type Call = arrive | poll | enter | depart | pause | resume | restart | set_capacity(FewSeats)
+
+pub type VisitorCall = Call where it is :arrive | :poll | :enter | :depart
+
+const visitor_calls: [Call; 8] = [:arrive, :arrive, :arrive, :poll, :poll, :enter, :enter, :depart]
+const server_calls: [Call; 5] = [:pause, :restart, :resume, :resume, :resume]
+
+pub fn draw_visitor_call(edit rng: random.Rng) -> Call { visitor_calls[rng.below(8)] }
+
+// Most of these resume, so that the room is usually running.
+pub fn draw_server_call(edit rng: random.Rng) -> Call { server_calls[rng.below(5)] }
+
+// Draws one of this many visitors. Like a server's ids, theirs use all 128 bits.
+pub fn draw_visitor(edit rng: random.Rng, crowd: Size) -> Visitor {
+  Visitor(i128(rng.below(crowd)) *% 0x5851_f42d_4c95_7f2d_1405_7b7e_f767_814f)
+}
 
 // A call that has no reply gives `unknown`.
 pub fn reply_to(edit room: Room, call: Call, visitor: Visitor, now: Moment) -> Status {

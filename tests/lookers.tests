@@ -2,7 +2,9 @@
 
 import random
 import waiting_room { Room, Status, Visitor }
-import ./helpers { Call, ann, at, bob, cat, counts, dan, empty_room, full_room, reply_to }
+import ./helpers {
+  ann, at, bob, cat, counts, dan, draw_server_call, empty_room, full_room, reply_to,
+}
 
 // Returns the estimate of position 800, three minutes after 200 seats opened to 1,000 who stay.
 fn estimate_after_crowd(lookers: Size) -> Duration {
@@ -98,7 +100,6 @@ test "whenever lookers come and however they leave, no estimate falls" {
   opens = 1s * rng.below(200)
   var room = empty_room(1 + rng.below(3), opens), now = at(0s), estimate = 0s
   var look_ends = Map<Visitor, Moment>()
-  server_calls: [Call; 5] = [:pause, :restart, :resume, :resume, :resume]
   for _ in 0..300 {
     now += 1s * rng.below(20)
     _ = room.counts(now)
@@ -112,7 +113,7 @@ test "whenever lookers come and however they leave, no estimate falls" {
     match rng.below(8) {
       0..=2 => if is_looking and not has_turn { _ = room.arrive(looker, now) }
       3 | 4 => if is_looking or has_turn { room.depart(looker, now) }
-      5 => _ = reply_to(edit room, server_calls[rng.below(5)], looker, now)
+      5 => _ = reply_to(edit room, draw_server_call(edit rng), looker, now)
       6 => _ = room.arrive(stayer, now)
       else => {
         expect (estimate_far_back(room, now) else 0s) >= estimate

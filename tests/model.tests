@@ -3,7 +3,7 @@
 import random
 import siphash
 import waiting_room { Counts, Room, Secret, Settings, Status, Visitor }
-import ./helpers { Call, reply_to }
+import ./helpers { Call, draw_server_call, draw_visitor, draw_visitor_call, reply_to }
 import ./model_advice { Observer, poll_after }
 
 // What a status says, apart from the estimate and the time to poll.
@@ -248,17 +248,14 @@ test "a long, crowded run agrees with the model" {
   settings = Settings { capacity: 20, opens_at: now + 3m, session_idle: 4m }
   secret: Secret = [7; 16]
   var room = Room(settings, secret, now), model = Model(settings, secret, now)
-  calls: [Call; 8] = [:arrive, :arrive, :arrive, :poll, :poll, :enter, :enter, :depart]
-  server_calls: [Call; 5] = [:pause, :restart, :resume, :resume, :resume]
   for _ in 0..10_000 {
     // An occasional lull makes most of the line run out of time at once.
     now += if rng.below(2000) == 0 { 110s } else { 100ms * rng.below(4) }
 
-    // Like a server's ids, these use all 128 bits.
-    visitor = Visitor(i128(rng.below(200)) *% 0x5851_f42d_4c95_7f2d_1405_7b7e_f767_814f)
-    compare(edit room, edit model, calls[rng.below(8)], visitor, now)
+    visitor = draw_visitor(edit rng, 200)
+    compare(edit room, edit model, draw_visitor_call(edit rng), visitor, now)
     if has_pauses and rng.below(300) == 0 {
-      compare(edit room, edit model, server_calls[rng.below(5)], visitor, now)
+      compare(edit room, edit model, draw_server_call(edit rng), visitor, now)
     }
 
     if has_changes and rng.below(500) == 0 {

@@ -2,9 +2,9 @@
 
 import random
 import waiting_room { Room, Settings, Status, Visitor }
-import ./helpers { Call, at, counts, empty_room, reply_to }
-
-const visitor_calls: [Call; 8] = [:arrive, :arrive, :arrive, :poll, :poll, :enter, :enter, :depart]
+import ./helpers {
+  Call, at, counts, draw_server_call, draw_visitor, draw_visitor_call, empty_room, reply_to, secret,
+}
 
 type Step { call: Call, visitor: Visitor, time: Duration }
 
@@ -13,24 +13,23 @@ fn drawn_steps(edit rng: random.Rng, start: Duration, count: Size) -> List<Step>
   var time = start, steps = List<Step>()
   for _ in 0..count {
     time += 1ms * rng.below(3000)
-    visitor = Visitor(i128(rng.below(40)) *% 0x5851_f42d_4c95_7f2d_1405_7b7e_f767_814f)
-    steps.push(Step { call: visitor_calls[rng.below(8)], visitor, time })
+    visitor = draw_visitor(edit rng, 40)
+    steps.push(Step { call: draw_visitor_call(edit rng), visitor, time })
   }
 
   steps
 }
 
 fn crowded_room(opens: Duration) -> Room {
-  Room(Settings { capacity: 5, opens_at: at(opens), session_idle: 4m }, [7; 16], at(0s))
+  Room(Settings { capacity: 5, opens_at: at(opens), session_idle: 4m }, secret, at(0s))
 }
 
 // Unlike the model, this allows the estimates no rounding.
 test "a restored room answers exactly as one that was paused when it was saved" {
   var rng = random.new(each(1..=10)), restarted = crowded_room(5m), paused = crowded_room(5m)
   has_changes = each(false, true)
-  server_calls: [Call; 5] = [:restart, :pause, :resume, :resume, :resume]
   for step in drawn_steps(edit rng, 0s, 2000) {
-    var call = if rng.below(10) == 0 { server_calls[rng.below(5)] } else { step.call }
+    var call = if rng.below(10) == 0 { draw_server_call(edit rng) } else { step.call }
     if has_changes and rng.below(50) == 0 { call = :set_capacity(rng.below(7)) }
 
     // The clock sometimes steps back.
