@@ -1,23 +1,19 @@
 mod common;
 
-use common::{at, counts, first_visit, new_cookie, position, visit};
+use common::{at, counts, first_visit, new_cookie, new_front, position, use_portal_once, visit};
 use front::Front;
-use std::sync::atomic::{AtomicUsize, Ordering::SeqCst};
+use std::sync::atomic::AtomicUsize;
 use std::sync::Barrier;
 use std::thread;
-use stet_waiting_room::{stet::Micros, Counts, Settings, Status};
+use stet_waiting_room::{stet::Micros, Settings, Status};
 
 const OPENING: u64 = 3600;
 
-fn front(capacity: usize) -> Front {
-    Front::new(&Settings::with_defaults(capacity, at(OPENING)), at(0)).unwrap()
-}
-
 #[test]
 fn a_visitor_waits_is_invited_and_enters() {
-    let front = front(1);
+    let front = new_front(1, OPENING);
     let (ann, bob) = (first_visit(&front, OPENING), first_visit(&front, OPENING));
-    assert_eq!(front.counts(at(OPENING)).unwrap(), Counts { waiting: 1, invited: 0, inside: 1 });
+    assert_eq!(front.counts(at(OPENING)).unwrap(), counts(1, 0, 1));
     assert_eq!(position(front.poll(&bob, at(OPENING + 5)).unwrap()), Some(1));
 
     front.sign_out(&ann, at(OPENING + 10)).unwrap();
@@ -29,7 +25,7 @@ fn a_visitor_waits_is_invited_and_enters() {
 
 #[test]
 fn a_reload_keeps_the_cookie_and_the_place_until_the_absence_is_too_long() {
-    let front = front(1);
+    let front = new_front(1, OPENING);
     let [_ann, bob, cat] = [0; 3].map(|_| first_visit(&front, OPENING));
 
     assert_eq!(position(visit(&front, &cat, OPENING + 120)), Some(2));
@@ -40,7 +36,7 @@ fn a_reload_keeps_the_cookie_and_the_place_until_the_absence_is_too_long() {
 
 #[test]
 fn a_reload_after_a_lost_first_reply_gets_the_free_seat() {
-    let front = front(1);
+    let front = new_front(1, OPENING);
     let _lost = new_cookie(&front, None, OPENING);
     let ann = new_cookie(&front, None, OPENING + 2);
     assert_eq!(visit(&front, &ann, OPENING + 3), Status::Inside { until: at(OPENING + 903) });
@@ -49,7 +45,7 @@ fn a_reload_after_a_lost_first_reply_gets_the_free_seat() {
 
 #[test]
 fn a_health_check_takes_no_place_or_seat() {
-    let front = front(50);
+    let front = new_front(50, OPENING);
     for seconds in (OPENING..=OPENING + 900).step_by(10) {
         new_cookie(&front, None, seconds);
         assert_eq!(front.counts(at(seconds)).unwrap(), counts(0, 0, 0));
@@ -61,7 +57,7 @@ fn a_health_check_takes_no_place_or_seat() {
 
 #[test]
 fn the_order_is_that_in_which_cookies_come_back() {
-    let front = front(1);
+    let front = new_front(1, OPENING);
     let _ann = first_visit(&front, OPENING);
     let bob = new_cookie(&front, None, OPENING + 10);
     let cat = new_cookie(&front, None, OPENING + 11);
@@ -72,7 +68,7 @@ fn the_order_is_that_in_which_cookies_come_back() {
 
 #[test]
 fn a_cookie_that_comes_back_at_opening_is_late() {
-    let front = front(1);
+    let front = new_front(1, OPENING);
     let ann = new_cookie(&front, None, OPENING - 10);
     let status = visit(&front, &ann, OPENING - 10);
     assert!(matches!(status, Status::Early { opens_in, .. } if opens_in == Micros::from_secs(10)));
@@ -102,7 +98,7 @@ fn a_new_cookie_has_max_absence_to_come_back_and_a_poll_does_not_count() {
 
 #[test]
 fn someone_who_signs_out_starts_again_at_the_back() {
-    let front = front(1);
+    let front = new_front(1, OPENING);
     let (ann, bob) = (first_visit(&front, OPENING), first_visit(&front, OPENING + 10));
     front.sign_out(&ann, at(OPENING + 20)).unwrap();
 
@@ -114,7 +110,7 @@ fn someone_who_signs_out_starts_again_at_the_back() {
 
 #[test]
 fn parallel_requests_with_a_lapsed_cookie_each_take_a_place() {
-    let front = front(1);
+    let front = new_front(1, OPENING);
     let ann = first_visit(&front, OPENING);
     let [first, second] = [0; 2].map(|_| new_cookie(&front, Some(&ann), OPENING + 901));
     assert_ne!(first, second);
@@ -124,7 +120,7 @@ fn parallel_requests_with_a_lapsed_cookie_each_take_a_place() {
 
 #[test]
 fn a_pause_keeps_places_and_sessions_but_gives_a_new_cookie_no_more_time() {
-    let front = front(1);
+    let front = new_front(1, OPENING);
     let [ann, bob] = [0; 2].map(|_| first_visit(&front, OPENING));
     let [cat, dan] = [0; 2].map(|_| new_cookie(&front, None, OPENING));
     front.pause(at(OPENING + 10)).unwrap();
@@ -140,7 +136,7 @@ fn a_pause_keeps_places_and_sessions_but_gives_a_new_cookie_no_more_time() {
 
 #[test]
 fn a_made_up_cookie_is_no_better_the_second_time() {
-    let front = front(1);
+    let front = new_front(1, OPENING);
     let cookie = "00000000000000000000000000000001";
     for seconds in [OPENING, OPENING + 1] {
         assert_ne!(new_cookie(&front, Some(cookie), seconds), cookie);
@@ -151,7 +147,7 @@ fn a_made_up_cookie_is_no_better_the_second_time() {
 
 #[test]
 fn a_made_up_cookie_is_replaced() {
-    let front = front(1);
+    let front = new_front(1, OPENING);
     for cookie in ["", "not hex", "00000000000000000000000000000001", &"f".repeat(33)] {
         assert_ne!(new_cookie(&front, Some(cookie), 0), cookie);
         assert_eq!(front.poll(cookie, at(0)).unwrap(), Status::Unknown);
@@ -197,7 +193,7 @@ fn the_least_and_the_greatest_settings_are_accepted() {
 
 #[test]
 fn requests_that_bring_one_cookie_back_at_once_share_one_seat() {
-    let front = front(10_000);
+    let front = new_front(10_000, OPENING);
     let cookies: Vec<String> = (0..5000).map(|_| new_cookie(&front, None, OPENING)).collect();
     let start = Barrier::new(8);
     let bring_all_back = || {
@@ -217,34 +213,13 @@ fn requests_that_bring_one_cookie_back_at_once_share_one_seat() {
 
 #[test]
 fn many_threads_at_once_never_overfill_the_portal_or_move_back() {
-    let front = front(3);
+    let front = new_front(3, OPENING);
     let in_portal = AtomicUsize::new(0);
-    let use_portal_once = || {
-        let cookie = first_visit(&front, OPENING);
-        let mut last_position = usize::MAX;
-        loop {
-            match visit(&front, &cookie, OPENING) {
-                Status::Inside { .. } => break,
-                Status::Waiting { position, .. } => {
-                    assert!(position <= last_position);
-                    last_position = position;
-                    thread::yield_now();
-                }
-                other => panic!("unexpected {other:?}"),
-            }
-        }
-
-        let together = in_portal.fetch_add(1, SeqCst) + 1;
-        thread::yield_now();
-        in_portal.fetch_sub(1, SeqCst);
-        front.sign_out(&cookie, at(OPENING)).unwrap();
-        assert!(together <= 3);
-    };
 
     thread::scope(|scope| {
         for _ in 0..12 {
-            scope.spawn(|| (0..100).for_each(|_| use_portal_once()));
+            scope.spawn(|| (0..100).for_each(|_| use_portal_once(&front, &in_portal, 3, OPENING)));
         }
     });
-    assert_eq!(front.counts(at(OPENING)).unwrap(), Counts { waiting: 0, invited: 0, inside: 0 });
+    assert_eq!(front.counts(at(OPENING)).unwrap(), counts(0, 0, 0));
 }

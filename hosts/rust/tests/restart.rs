@@ -2,10 +2,10 @@
 
 mod common;
 
-use common::{at, counts, first_visit, position, visit};
+use common::{at, counts, first_visit, new_front, position, visit};
 use front::Front;
 use std::path::{Path, PathBuf};
-use stet_waiting_room::{Settings, Status};
+use stet_waiting_room::Status;
 
 /// The words in bold that begin each numbered step.
 fn readme_steps() -> Vec<&'static str> {
@@ -24,7 +24,7 @@ struct Server {
 
 impl Server {
     fn new(test: &str, capacity: usize) -> Server {
-        let front = Front::new(&Settings::with_defaults(capacity, at(0)), at(0)).unwrap();
+        let front = new_front(capacity, 0);
         let path = Path::new(env!("CARGO_TARGET_TMPDIR")).join(format!("{test}.save"));
         Server { front, path, takes_requests: true }
     }

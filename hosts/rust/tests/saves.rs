@@ -1,15 +1,11 @@
 mod common;
 
-use common::{at, counts, first_visit, new_cookie, position, visit};
+use common::{at, counts, first_visit, new_cookie, new_front, position, visit};
 use front::Front;
 use std::os::unix::fs::{symlink, PermissionsExt};
 use std::path::{Path, PathBuf};
 use std::{fs, io, thread};
 use stet_waiting_room::{stet, stet::Micros, BadSave, Settings, Status};
-
-fn front() -> Front {
-    Front::new(&Settings::with_defaults(1, at(0)), at(0)).unwrap()
-}
 
 /// Returns an empty folder that's this test's own.
 fn empty_folder(test: &str) -> PathBuf {
@@ -31,7 +27,7 @@ fn files_beside(path: &Path) -> usize {
 
 #[test]
 fn a_new_caller_has_those_who_were_in_the_room_at_the_save() {
-    let (first, path) = (front(), save_path("restart"));
+    let (first, path) = (new_front(1, 0), save_path("restart"));
     let (ann, bob) = (first_visit(&first, 0), first_visit(&first, 10));
     let cat = new_cookie(&first, None, 19);
     first.save(&path, at(20)).unwrap();
@@ -49,7 +45,7 @@ fn a_new_caller_has_those_who_were_in_the_room_at_the_save() {
 
 #[test]
 fn a_restart_undoes_a_sign_out_that_came_after_the_save() {
-    let (first, path) = (front(), save_path("sign_out"));
+    let (first, path) = (new_front(1, 0), save_path("sign_out"));
     let ann = first_visit(&first, 0);
     first.save(&path, at(5)).unwrap();
     first.sign_out(&ann, at(8)).unwrap();
@@ -78,7 +74,7 @@ fn only_its_owner_can_read_a_save_even_if_it_replaces_a_public_file() {
     let path = save_path("private");
     fs::write(&path, "").unwrap();
     fs::set_permissions(&path, fs::Permissions::from_mode(0o644)).unwrap();
-    front().save(&path, at(0)).unwrap();
+    new_front(1, 0).save(&path, at(0)).unwrap();
     assert_eq!(fs::metadata(&path).unwrap().permissions().mode() & 0o777, 0o600);
 }
 
@@ -88,7 +84,7 @@ fn a_missing_file_can_be_told_from_a_damaged_one() {
     let error = Front::restore(&path).err().unwrap();
     assert_eq!(error.downcast_ref::<io::Error>().unwrap().kind(), io::ErrorKind::NotFound);
 
-    front().save(&path, at(0)).unwrap();
+    new_front(1, 0).save(&path, at(0)).unwrap();
     fs::write(&path, &fs::read(&path).unwrap()[..50]).unwrap();
     let error = Front::restore(&path).err().unwrap();
     assert!(matches!(error.downcast_ref(), Some(stet::Error::Failed(BadSave::Damaged))));
@@ -99,14 +95,14 @@ fn a_missing_file_can_be_told_from_a_damaged_one() {
 fn a_save_that_fails_says_so_and_leaves_nothing_behind() {
     let path = save_path("failed");
     fs::create_dir(&path).unwrap();
-    assert!(front().save(&path, at(0)).is_err());
+    assert!(new_front(1, 0).save(&path, at(0)).is_err());
     assert_eq!(files_beside(&path), 0);
 }
 
 // What the reader finds at any moment is what a crash at that moment would leave.
 #[test]
 fn the_file_is_always_whole_and_never_goes_back_while_threads_arrive_and_save() {
-    let (front, path) = (front(), save_path("threads"));
+    let (front, path) = (new_front(1, 0), save_path("threads"));
     let saved_line = || Front::restore(&path).unwrap().counts(at(0)).unwrap().waiting;
     first_visit(&front, 0);
     front.save(&path, at(0)).unwrap();
@@ -139,7 +135,7 @@ fn a_save_by_a_link_reaches_the_file_behind_it() {
         symlink("disk/real", &link).unwrap();
         symlink("link", &outer).unwrap();
 
-        let (first, path) = (front(), folder.join(name));
+        let (first, path) = (new_front(1, 0), folder.join(name));
         first_visit(&first, 0);
         first.save(&path, at(1)).unwrap();
         let bob = first_visit(&first, 10);
@@ -161,7 +157,7 @@ fn a_save_by_links_that_loop_or_lead_into_a_missing_folder_fails_and_changes_not
         symlink("b", &a).unwrap();
         symlink(end, &b).unwrap();
 
-        let front = front();
+        let front = new_front(1, 0);
         first_visit(&front, 0);
         assert!(front.save(&a, at(1)).is_err(), "saved by a link to {end}");
         assert!(a.is_symlink() && b.is_symlink());

@@ -1,6 +1,8 @@
-use front::{Front, Reply};
-use std::time::{Duration, Instant, SystemTime};
-use stet_waiting_room::{Counts, Room, Settings, Status};
+mod common;
+
+use common::{at, counts, new_cookie, new_front, position, visit};
+use std::time::{Duration, Instant};
+use stet_waiting_room::{Room, Settings, Status};
 
 const VISITORS: usize = 1_000_000;
 const CAPACITY: usize = 1000;
@@ -18,7 +20,6 @@ fn ids() -> impl Iterator<Item = i128> {
 
 #[test]
 fn a_million_visitors_each_get_their_own_position_and_are_forgotten_when_they_go() {
-    let at = |seconds| SystemTime::UNIX_EPOCH + Duration::from_secs(seconds);
     let mut room = Room::new(&Settings::with_defaults(CAPACITY, at(60)), &[7; 16], at(0)).unwrap();
 
     timed("all arrive", || {
@@ -27,44 +28,40 @@ fn a_million_visitors_each_get_their_own_position_and_are_forgotten_when_they_go
         }
     });
 
-    let counts = timed("the doors open", || room.counts(at(60)).unwrap());
-    assert_eq!(counts, Counts { waiting: VISITORS - CAPACITY, invited: CAPACITY, inside: 0 });
+    let opened = timed("the doors open", || room.counts(at(60)).unwrap());
+    assert_eq!(opened, counts(VISITORS - CAPACITY, CAPACITY, 0));
 
     let mut positions: Vec<usize> = timed("all poll", || {
-        ids()
-            .filter_map(|id| match room.poll(id, at(61)).unwrap() {
-                Status::Waiting { position, .. } => Some(position),
-                _ => None,
-            })
-            .collect()
+        ids().filter_map(|id| position(room.poll(id, at(61)).unwrap())).collect()
     });
     positions.sort();
     assert!(positions.into_iter().eq(1..=VISITORS - CAPACITY));
 
-    let counts = timed("all run out of time at once", || room.counts(at(600)).unwrap());
-    assert_eq!(counts, Counts { waiting: 0, invited: 0, inside: 0 });
+    let lapsed = timed("all run out of time at once", || room.counts(at(600)).unwrap());
+    assert_eq!(lapsed, counts(0, 0, 0));
 }
 
 #[test]
 fn a_million_visitors_keep_their_positions_through_a_restart() {
-    // These are real dates, which take more room in a save than small ones.
-    let at = |seconds: u64| SystemTime::UNIX_EPOCH + Duration::from_secs(1_800_000_000 + seconds);
-    let mut room = Room::new(&Settings::with_defaults(CAPACITY, at(0)), &[7; 16], at(0)).unwrap();
+    // This is a real date, which takes more room in a save than a small one.
+    let start = 1_800_000_000;
+    let mut room =
+        Room::new(&Settings::with_defaults(CAPACITY, at(start)), &[7; 16], at(start)).unwrap();
     for (index, id) in ids().enumerate() {
-        room.arrive(id, at(0) + Duration::from_micros(index as u64)).unwrap();
+        room.arrive(id, at(start) + Duration::from_micros(index as u64)).unwrap();
     }
 
-    let save = timed("save", || room.save(at(60)).unwrap());
+    let save = timed("save", || room.save(at(start + 60)).unwrap());
     println!("its size: {} MB", save.len() / 1_000_000);
     drop(room);
     let mut room = timed("restore", || Room::restore(&save).unwrap());
-    timed("resume", || room.resume(at(3600)).unwrap());
+    timed("resume", || room.resume(at(start + 3600)).unwrap());
 
     for (index, id) in ids().enumerate() {
-        match room.poll(id, at(3720)).unwrap() {
+        match room.poll(id, at(start + 3720)).unwrap() {
             Status::Waiting { position, .. } => assert_eq!(position + CAPACITY, index + 1),
             status => {
-                let until = at(3720) + Duration::from_micros(index as u64);
+                let until = at(start + 3720) + Duration::from_micros(index as u64);
                 assert!(index < CAPACITY && status == Status::Invited { until });
             }
         }
@@ -73,7 +70,6 @@ fn a_million_visitors_keep_their_positions_through_a_restart() {
 
 #[test]
 fn a_million_visitors_are_seated_by_one_change_and_none_is_unseated_by_the_next() {
-    let at = |seconds| SystemTime::UNIX_EPOCH + Duration::from_secs(seconds);
     let mut room = Room::new(&Settings::with_defaults(CAPACITY, at(0)), &[7; 16], at(0)).unwrap();
     for id in ids() {
         room.arrive(id, at(0)).unwrap();
@@ -83,7 +79,7 @@ fn a_million_visitors_are_seated_by_one_change_and_none_is_unseated_by_the_next(
     timed("cut to one", || room.set_capacity(1, at(2)).unwrap());
     let mut room = timed("restart", || Room::restore(&room.save(at(3)).unwrap()).unwrap());
     room.resume(at(3)).unwrap();
-    assert_eq!(room.counts(at(3)).unwrap(), Counts { waiting: 0, invited: VISITORS, inside: 0 });
+    assert_eq!(room.counts(at(3)).unwrap(), counts(0, VISITORS, 0));
     assert_eq!(room.settings().unwrap().capacity, VISITORS);
 
     timed("all of those seats lapse at once", || room.counts(at(600)).unwrap());
@@ -92,18 +88,11 @@ fn a_million_visitors_are_seated_by_one_change_and_none_is_unseated_by_the_next(
 
 #[test]
 fn a_million_requests_with_no_cookie_do_not_push_out_a_real_one() {
-    let at = |seconds| SystemTime::UNIX_EPOCH + Duration::from_secs(seconds);
-    let front = Front::new(&Settings::with_defaults(1, at(0)), at(0)).unwrap();
-    let new_cookie = |seconds| match front.visit(None, at(seconds)).unwrap() {
-        Reply::SendBack { set_cookie } => set_cookie,
-        other => panic!("unexpected {other:?}"),
-    };
+    let front = new_front(1, 0);
+    let ann = new_cookie(&front, None, 0);
+    timed("all get a cookie", || (0..VISITORS).for_each(|_| drop(new_cookie(&front, None, 1))));
+    assert_eq!(visit(&front, &ann, 120), Status::Inside { until: at(1020) });
 
-    let ann = new_cookie(0);
-    timed("all get a cookie", || (0..VISITORS).for_each(|_| drop(new_cookie(1))));
-    let reply = front.visit(Some(&ann), at(120)).unwrap();
-    assert_eq!(reply, Reply::Status(Status::Inside { until: at(1020) }));
-
-    timed("all of those cookies lapse at once", || new_cookie(122));
-    assert_eq!(front.counts(at(122)).unwrap(), Counts { waiting: 0, invited: 0, inside: 1 });
+    timed("all of those cookies lapse at once", || new_cookie(&front, None, 122));
+    assert_eq!(front.counts(at(122)).unwrap(), counts(0, 0, 1));
 }

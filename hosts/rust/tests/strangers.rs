@@ -1,9 +1,12 @@
 //! Gives two fronts the same drawn visitors. One of them also gets requests from strangers who never
 //! bring a cookie back, and extra reloads whose replies are lost. No visitor may see a difference.
 
+mod common;
+
+use common::at;
 use front::{Front, Reply};
 use std::hash::{DefaultHasher, Hasher};
-use std::time::{Duration, SystemTime};
+use std::time::SystemTime;
 use stet_waiting_room::{stet::Micros, Settings, Status};
 
 /// Draws the same numbers whenever it has the same seed.
@@ -69,14 +72,10 @@ impl Browser {
     }
 }
 
-fn at(seconds: usize) -> SystemTime {
-    SystemTime::UNIX_EPOCH + Duration::from_secs(seconds as u64)
-}
-
 /// Returns how many of the replies gave a position.
 fn compare(seed: u64, has_pauses: bool) -> usize {
     let mut dice = Dice::new(seed);
-    let opening = 60 * dice.below(3);
+    let opening = 60 * dice.below(3) as u64;
     let settings = Settings {
         session_idle: Micros::from_secs([60, 900][dice.below(2)]),
         ..Settings::with_defaults(1 + dice.below(3), at(opening))
@@ -88,7 +87,7 @@ fn compare(seed: u64, has_pauses: bool) -> usize {
     for _ in 0..200 {
         // Time moves in tens of seconds, so that requests often land exactly on a deadline.
         for _ in 0..dice.below(3) {
-            seconds += 10 * dice.below(4);
+            seconds += 10 * dice.below(4) as u64;
             let made_up = format!("{:032x}", dice.below(2));
             let cookie = [None, Some("junk".into()), Some(made_up)][dice.below(3)].clone();
             let status = Browser { cookie }.send(&noisy, REQUESTS[dice.below(6)], at(seconds));
@@ -103,7 +102,7 @@ fn compare(seed: u64, has_pauses: bool) -> usize {
         }
 
         // Only one visitor comes early, since each front has its own shuffle.
-        seconds += 10 * dice.below(2);
+        seconds += 10 * dice.below(2) as u64;
         let (plain, reloader) = &mut browsers[if seconds < opening { 0 } else { dice.below(6) }];
         let (request, now) = (REQUESTS[dice.below(6)], at(seconds));
         for _ in 0..dice.below(3) {

@@ -1,9 +1,21 @@
+//! What several of the tests share.
+
+// Each test file is a crate of its own, and uses only some of these.
+#![allow(dead_code)]
+
 use front::{Front, Reply};
+use std::sync::atomic::{AtomicUsize, Ordering::SeqCst};
+use std::thread;
 use std::time::{Duration, SystemTime};
-use stet_waiting_room::{Counts, Status};
+use stet_waiting_room::{Counts, Settings, Status};
 
 pub fn at(seconds: u64) -> SystemTime {
     SystemTime::UNIX_EPOCH + Duration::from_secs(seconds)
+}
+
+/// Starts at 0, with the default settings and doors that open at this time.
+pub fn new_front(capacity: usize, opening: u64) -> Front {
+    Front::new(&Settings::with_defaults(capacity, at(opening)), at(0)).unwrap()
 }
 
 /// Gets a cookie, and brings it back in the same second.
@@ -38,4 +50,29 @@ pub fn position(status: Status) -> Option<usize> {
         Status::Waiting { position, .. } => Some(position),
         _ => None,
     }
+}
+
+/// Waits in line, uses the portal and signs out, all in one second, while other threads do the same.
+/// The visitor must never move back, lose their session, or find more than `most` in the portal.
+pub fn use_portal_once(front: &Front, in_portal: &AtomicUsize, most: usize, seconds: u64) {
+    let cookie = first_visit(front, seconds);
+    let mut last_position = usize::MAX;
+    let mut first_status = visit(front, &cookie, seconds);
+    while let Status::Waiting { position, .. } = first_status {
+        assert!(position <= last_position);
+        last_position = position;
+        thread::yield_now();
+        first_status = visit(front, &cookie, seconds);
+    }
+
+    let together = in_portal.fetch_add(1, SeqCst) + 1;
+    thread::yield_now();
+    let last_status = visit(front, &cookie, seconds);
+    in_portal.fetch_sub(1, SeqCst);
+
+    // These come after the sign-out, or a failure would leave the other threads waiting forever.
+    front.sign_out(&cookie, at(seconds)).unwrap();
+    assert_eq!(first_status, Status::Inside { until: at(seconds + 900) });
+    assert_eq!(last_status, first_status);
+    assert!(together <= most);
 }
