@@ -1,15 +1,56 @@
-//! A save must change just the file that the system would write by the same path, or else fail and
-//! change nothing.
+//! A save by symbolic links must change just the file that the system would write by the same path,
+//! or else fail and change nothing.
 
-use front::{Front, Reply};
+mod common;
+
+use common::{
+    at, counts, empty_folder, files_beside, first_visit, new_front, position, save_path, visit,
+};
+use front::Front;
 use std::collections::BTreeMap;
 use std::fs;
 use std::os::unix::fs::{symlink, PermissionsExt};
 use std::path::{Path, PathBuf};
-use std::time::SystemTime;
-use stet_waiting_room::{Counts, Settings};
 
-const NOW: SystemTime = SystemTime::UNIX_EPOCH;
+#[test]
+fn a_save_by_a_link_reaches_the_file_behind_it() {
+    for name in ["link", "outer"] {
+        let folder = empty_folder("by_link");
+        let [real, link, outer] = ["disk/real", "link", "outer"].map(|name| folder.join(name));
+        fs::create_dir(folder.join("disk")).unwrap();
+        symlink("disk/real", &link).unwrap();
+        symlink("link", &outer).unwrap();
+
+        let (first, path) = (new_front(1, 0), folder.join(name));
+        first_visit(&first, 0);
+        first.save(&path, at(1)).unwrap();
+        let bob = first_visit(&first, 10);
+        first.save(&path, at(20)).unwrap();
+        assert!(link.is_symlink() && outer.is_symlink(), "a save by {name} replaced a link");
+        assert_eq!(fs::metadata(&real).unwrap().permissions().mode() & 0o777, 0o600);
+
+        let second = Front::restore(&real).unwrap();
+        second.resume(at(30)).unwrap();
+        assert_eq!(position(second.poll(&bob, at(31)).unwrap()), Some(1));
+    }
+}
+
+#[test]
+fn a_save_by_links_that_loop_or_lead_into_a_missing_folder_fails_and_changes_nothing() {
+    for end in ["a", "missing/real"] {
+        let folder = empty_folder("bad_link");
+        let (a, b) = (folder.join("a"), folder.join("b"));
+        symlink("b", &a).unwrap();
+        symlink(end, &b).unwrap();
+
+        let front = new_front(1, 0);
+        first_visit(&front, 0);
+        assert!(front.save(&a, at(1)).is_err(), "saved by a link to {end}");
+        assert!(a.is_symlink() && b.is_symlink());
+        assert_eq!(files_beside(&a), 1);
+        assert_eq!(position(visit(&front, &first_visit(&front, 10), 10)), Some(1));
+    }
+}
 
 #[derive(Debug, PartialEq)]
 enum Entry {
@@ -37,10 +78,7 @@ fn entries(folder: &Path) -> BTreeMap<PathBuf, Entry> {
 
 /// Makes a folder afresh, with some files that are all called `old`, and a link to an inner folder.
 fn lay_out(test: &str) -> PathBuf {
-    let top = Path::new(env!("CARGO_TARGET_TMPDIR")).join(test).join("top");
-    if top.exists() {
-        fs::remove_dir_all(top.parent().unwrap()).unwrap();
-    }
+    let top = empty_folder(test).join("top");
     fs::create_dir_all(top.join("disk/inner")).unwrap();
     for folder in ["..", ".", "disk", "disk/inner"] {
         fs::write(top.join(folder).join("old"), "stale").unwrap();
@@ -51,17 +89,14 @@ fn lay_out(test: &str) -> PathBuf {
 
 /// Returns a room with one visitor, and the bytes of its save.
 fn room_and_save(test: &str) -> (Front, Vec<u8>) {
-    let front = Front::new(&Settings::with_defaults(1, NOW), NOW).unwrap();
-    let Reply::SendBack { set_cookie } = front.visit(None, NOW).unwrap() else { panic!() };
-    front.visit(Some(&set_cookie), NOW).unwrap();
-    let path = lay_out(test).join("plain");
-    front.save(&path, NOW).unwrap();
+    let (front, path) = (new_front(1, 0), save_path(test));
+    first_visit(&front, 0);
+    front.save(&path, at(0)).unwrap();
     (front, fs::read(path).unwrap())
 }
 
 fn assert_restores(path: &Path) {
-    let counts = Front::restore(path).unwrap().counts(NOW).unwrap();
-    assert_eq!(counts, Counts { waiting: 0, invited: 0, inside: 1 });
+    assert_eq!(Front::restore(path).unwrap().counts(at(0)).unwrap(), counts(0, 0, 1));
 }
 
 #[test]
@@ -85,7 +120,7 @@ fn wherever_two_links_lead_a_save_changes_what_a_plain_write_would() {
         let expected = entries(all);
 
         lay_out_links();
-        assert_eq!(front.save(&path, NOW).is_ok(), can_write, "{first:?} and {second:?}");
+        assert_eq!(front.save(&path, at(0)).is_ok(), can_write, "{first:?} and {second:?}");
         assert!(entries(all) == expected, "{first:?} and {second:?}");
         if can_write {
             assert_eq!(fs::metadata(&path).unwrap().permissions().mode() & 0o777, 0o600);
@@ -108,7 +143,7 @@ fn any_number_of_links_can_be_saved_and_restored_by() {
         expected.insert(top.join("disk/old"), Entry::File(save.clone()));
 
         let path = top.join(count.to_string());
-        front.save(&path, NOW).unwrap();
+        front.save(&path, at(0)).unwrap();
         assert!(entries(&top) == expected, "{count} links");
         assert_restores(&path);
     }

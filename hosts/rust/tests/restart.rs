@@ -2,9 +2,9 @@
 
 mod common;
 
-use common::{at, counts, first_visit, new_front, position, visit};
+use common::{at, counts, first_visit, new_front, position, save_path, visit};
 use front::Front;
-use std::path::{Path, PathBuf};
+use std::path::PathBuf;
 use stet_waiting_room::Status;
 
 /// The words in bold that begin each numbered step.
@@ -24,9 +24,7 @@ struct Server {
 
 impl Server {
     fn new(test: &str, capacity: usize) -> Server {
-        let front = new_front(capacity, 0);
-        let path = Path::new(env!("CARGO_TARGET_TMPDIR")).join(format!("{test}.save"));
-        Server { front, path, takes_requests: true }
+        Server { front: new_front(capacity, 0), path: save_path(test), takes_requests: true }
     }
 
     fn follow(&mut self, step: &str, seconds: u64) {

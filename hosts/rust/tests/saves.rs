@@ -1,29 +1,12 @@
 mod common;
 
-use common::{at, counts, first_visit, new_cookie, new_front, position, visit};
+use common::{
+    at, counts, files_beside, first_visit, new_cookie, new_front, position, save_path, visit,
+};
 use front::Front;
-use std::os::unix::fs::{symlink, PermissionsExt};
-use std::path::{Path, PathBuf};
+use std::os::unix::fs::PermissionsExt;
 use std::{fs, io, thread};
 use stet_waiting_room::{stet, stet::Micros, BadSave, Settings, Status};
-
-/// Returns an empty folder that's this test's own.
-fn empty_folder(test: &str) -> PathBuf {
-    let folder = Path::new(env!("CARGO_TARGET_TMPDIR")).join(test);
-    if folder.exists() {
-        fs::remove_dir_all(&folder).unwrap();
-    }
-    fs::create_dir_all(&folder).unwrap();
-    folder
-}
-
-fn save_path(test: &str) -> PathBuf {
-    empty_folder(test).join("room.save")
-}
-
-fn files_beside(path: &Path) -> usize {
-    fs::read_dir(path.parent().unwrap()).unwrap().count() - 1
-}
 
 #[test]
 fn a_new_caller_has_those_who_were_in_the_room_at_the_save() {
@@ -124,44 +107,4 @@ fn the_file_is_always_whole_and_never_goes_back_while_threads_arrive_and_save() 
     });
     assert_eq!(Front::restore(&path).unwrap().counts(at(0)).unwrap(), counts(100, 0, 1));
     assert_eq!(files_beside(&path), 0);
-}
-
-#[test]
-fn a_save_by_a_link_reaches_the_file_behind_it() {
-    for name in ["link", "outer"] {
-        let folder = empty_folder("by_link");
-        let [real, link, outer] = ["disk/real", "link", "outer"].map(|name| folder.join(name));
-        fs::create_dir(folder.join("disk")).unwrap();
-        symlink("disk/real", &link).unwrap();
-        symlink("link", &outer).unwrap();
-
-        let (first, path) = (new_front(1, 0), folder.join(name));
-        first_visit(&first, 0);
-        first.save(&path, at(1)).unwrap();
-        let bob = first_visit(&first, 10);
-        first.save(&path, at(20)).unwrap();
-        assert!(link.is_symlink() && outer.is_symlink(), "a save by {name} replaced a link");
-        assert_eq!(fs::metadata(&real).unwrap().permissions().mode() & 0o777, 0o600);
-
-        let second = Front::restore(&real).unwrap();
-        second.resume(at(30)).unwrap();
-        assert_eq!(position(second.poll(&bob, at(31)).unwrap()), Some(1));
-    }
-}
-
-#[test]
-fn a_save_by_links_that_loop_or_lead_into_a_missing_folder_fails_and_changes_nothing() {
-    for end in ["a", "missing/real"] {
-        let folder = empty_folder("bad_link");
-        let (a, b) = (folder.join("a"), folder.join("b"));
-        symlink("b", &a).unwrap();
-        symlink(end, &b).unwrap();
-
-        let front = new_front(1, 0);
-        first_visit(&front, 0);
-        assert!(front.save(&a, at(1)).is_err(), "saved by a link to {end}");
-        assert!(a.is_symlink() && b.is_symlink());
-        assert_eq!(files_beside(&a), 1);
-        assert_eq!(position(visit(&front, &first_visit(&front, 10), 10)), Some(1));
-    }
 }

@@ -4,9 +4,10 @@
 #![allow(dead_code)]
 
 use front::{Front, Reply};
+use std::path::{Path, PathBuf};
 use std::sync::atomic::{AtomicUsize, Ordering::SeqCst};
-use std::thread;
 use std::time::{Duration, SystemTime};
+use std::{fs, thread};
 use stet_waiting_room::{Counts, Settings, Status};
 
 pub fn at(seconds: u64) -> SystemTime {
@@ -75,4 +76,23 @@ pub fn use_portal_once(front: &Front, in_portal: &AtomicUsize, most: usize, seco
     assert_eq!(first_status, Status::Inside { until: at(seconds + 900) });
     assert_eq!(last_status, first_status);
     assert!(together <= most);
+}
+
+/// Returns an empty folder that's this test's own.
+pub fn empty_folder(test: &str) -> PathBuf {
+    let folder = Path::new(env!("CARGO_TARGET_TMPDIR")).join(test);
+    if folder.exists() {
+        fs::remove_dir_all(&folder).unwrap();
+    }
+    fs::create_dir_all(&folder).unwrap();
+    folder
+}
+
+pub fn save_path(test: &str) -> PathBuf {
+    empty_folder(test).join("room.save")
+}
+
+/// Counts the other entries in the same folder.
+pub fn files_beside(path: &Path) -> usize {
+    fs::read_dir(path.parent().unwrap()).unwrap().count() - 1
 }
