@@ -24,25 +24,30 @@
 - The count of people ahead includes those who are briefly away, and leaves out those who are already invited.
 - Early visitors have to keep polling too, or they miss the shuffle, unless the room is paused.
 - Someone who departs, runs out of time or lets an invitation lapse starts again at the back.
-- If my turn comes while I'm away, the seat waits for as long as my place would have. A cut doesn't take it back.
-- A `Paused` reply doesn't tell of a seat. Someone whose turn had come unheard still gets their full `invitation_time`, from the first reply after the pause.
-- For a visitor who is inside, a poll counts as activity, except in a pause.
-- An invitation that's first found by `enter` has its full time too, so the session lasts at least that long.
+- If my turn comes while I'm away, the seat waits for as long as my place would have.
+- A session has no longest length. For a visitor who is inside, a poll counts as activity, except in a pause.
+- An unused invitation lapses, however its visitor polls. One that's first found by `enter` has its full time too, so the session lasts at least that long.
 - A call at the exact moment of a deadline is in time, as is a new cookie that comes back then. An arrival at the exact moment of opening is late.
-- Pauses that come more often than every `max_absence` stop anything from lapsing.
+- A visitor is told to poll again after a quarter of their estimated wait, up to `longest_poll`, less up to a quarter of that, and never under `shortest_poll`. Before opening and in a pause it starts from `longest_poll`, so the first invitations can take that long to be seen.
+
+### Pauses and changes of capacity
+- A pause or a change of capacity first does whatever has fallen due, by the old number. So neither brings back anyone who had run out of time.
+- A pause doesn't move the opening time. `Paused` has a position only for someone in line, once that time has come.
+- A `Paused` reply doesn't tell of a seat. Someone whose turn had come unheard still gets their full `invitation_time`, from the first reply after the pause.
+- A cut doesn't take back a turn that its visitor hasn't heard of, and whoever has a seat may still enter.
 
 ### Cookies and saves
-- A new cookie works for one arrival. After a sign-out or a lapse, it counts as no cookie.
-- A poll or a sign-out with a cookie that hasn't yet come back to the portal neither uses it up nor gives it more time.
-- A page's parallel requests with a lapsed cookie can each take a place.
-- The server can't ask a room for the number of seats last set, or whether it was paused before its save.
-- A save is restored however old it is, and of two processes that share a file, the last to save wins.
-- Links to folders along a save's path are followed by the system, so a chain of more than it allows fails the save.
+- A visitor's order, and whether they're early, go by when their new cookie comes back to the portal. It works for one arrival, and after a sign-out or a lapse it counts as no cookie.
+- A poll with a cookie that hasn't yet come back is told `Unknown`. No poll, sign-out or pause uses such a cookie up or gives it more time, and a save leaves it out.
+- A restored room is paused as from its save, or from the start of the pause that it was saved in. Bytes that can't be restored are refused as `NotASave`, `UnknownFormat` or `Damaged`.
+- The sample caller writes a draft, `NAME.*.tmp`, beside the save's file. One that a crash leaves can be deleted.
+- A save follows any number of links to its file, makes that file if it's missing, and leaves the links alone. It fails and changes nothing if they loop or lead into a missing folder, or if its path has a longer chain of links to folders than the system follows.
 
 ### The estimates
-- The estimated wait can rise as well as fall. Once people have given up, any call, a looker's included, can shift it a little either way.
+- The estimated wait can rise as well as fall. Once people have given up, any call that moves the room's clock can shift it a little either way.
+- The estimates learn nothing before opening, so at opening they assume that everyone stays. Later they assume that people give up at a steady rate, and are too long if the wait outlasts most people's patience.
 - Someone only took a look if their last call in line came before they'd been in it for a minute with the doors open and the room running. A sign-out is such a call, unless their turn had already come. Anyone else who leaves the line, or stops polling, counts as giving up.
 - An invitation that was told of always counts as a seat that came free, used or not. A turn that's never heard of only counts if its visitor did more than take a look. The time for which it kept the seat counts either way.
 - Someone who never comes back after a pause counts neither as giving up nor as freeing a turn that they never heard of. A poll at the very moment of resuming isn't coming back.
-- While more seats are in use than the number set, the estimates learn nothing new about how long a seat is held.
-- The estimates learn from a quiet start as from a rush, and from a script's ids as from people.
+- After a change of capacity, the estimates go by the new number at once, and keep what they've learned.
+- While more seats are in use than the number set, each estimate is longer by *how long a seat is held × (seats in use − that number) ÷ seats in use*, and nothing new is learned about how long a seat is held. Any seat that comes free then shortens it, even a looker's.
