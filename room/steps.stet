@@ -51,7 +51,6 @@ fn Room.drop_overdue(edit self) {
     decreases @deadlines.until.size
 
     @pace.pass_time(deadline, @occupancy())
-    proof ranks_differ(@line)
     @see_off(visitor, :lapsed)
   }
 
