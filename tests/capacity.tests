@@ -109,7 +109,7 @@ test "a cut takes away no session, invitation or turn" {
   expect room.enter(dan, at(30s)) is :waiting(1, _, _)
 }
 
-test "the capacity comes down as seats come free, and only then is anyone invited" {
+test "the reported capacity falls as seats come free, and only then is anyone invited" {
   var room = room_coming_down()
   expect room.settings().capacity == 3
   room.depart(ann, at(100s))
@@ -172,7 +172,7 @@ test "a sign-out in a pause shortens the wait for a cut, and the pause itself do
   expect restored.poll(eve, at(500s)) is :waiting(1, wait, _) and wait == expected
 }
 
-test "a second change during a cut sets where the capacity comes down to" {
+test "a second change during a cut sets how far the reported capacity falls" {
   var room = room_cut_in_half()
   room.set_capacity(3, at(0s))
   expect room.poll(eve, at(0s)) is :waiting(1, wait, _) and wait == 350s
